@@ -1,0 +1,47 @@
+// Cuts a text into tokens and whitespace, without losing a byte.
+
+import ../text/encoding { encoded, encodes_back, text_of }
+import ../text/spaced { Piece, Spaced, is_token, is_whitespace, spelled }
+
+pub fn split(text: Str) -> Spaced {
+  claim spelled(result.pieces) + result.tail.bytes == text
+
+  chars = text.char_list()
+  proof encodes_back(text, chars)
+  var pieces = List<Piece>(), at: Size = 0
+  loop {
+    invariant at <= chars.size and spelled(pieces) == encoded(chars[..at])
+    invariant every piece in pieces { is_whitespace(piece.space) and is_token(piece.token) }
+    decreases chars.size - at
+
+    start = space_end(chars, at)
+    space = text_of(chars[at..start])
+    prove chars[..start] == chars[..at] + chars[at..start]
+    if start == chars.size { return Spaced.new(pieces, space) }
+    end = token_end(chars, start)
+    prove chars[..end] == chars[..start] + chars[start..end]
+    pieces.push(Piece { space, token: text_of(chars[start..end]) })
+    at = end
+  }
+}
+
+fn space_end(chars: [Char], start: Size) -> Size {
+  require start <= chars.size
+  claim start <= result <= chars.size
+  claim every c in chars[start..result] { c.is_space() }
+  claim result == chars.size or not chars[result].is_space()
+
+  var end = start
+  while end < chars.size and chars[end].is_space() { end += 1 }
+  end
+}
+
+fn token_end(chars: [Char], start: Size) -> Size {
+  require start < chars.size and not chars[start].is_space()
+  claim start < result <= chars.size
+  claim every c in chars[start..result] { not c.is_space() }
+
+  var end = start + 1
+  while end < chars.size and not chars[end].is_space() { end += 1 }
+  end
+}
