@@ -2,12 +2,16 @@
 
 import ../text/encoding { encoded, encodes_back, text_of }
 import ../text/spaced { Piece, Spaced, is_token, is_whitespace, spelled }
+import ./boundaries { token_starts }
 
 pub fn split(text: Str) -> Spaced {
   claim spelled(result.pieces) + result.tail.bytes == text
 
   chars = text.char_list()
   proof encodes_back(text, chars)
+  starts = token_starts(text)
+  if starts.size != chars.size { panic("a text's graphemes hold all of its characters") }
+
   var pieces = List<Piece>(), at: Size = 0
   loop {
     invariant at <= chars.size and spelled(pieces) == encoded(chars[..at])
@@ -18,7 +22,7 @@ pub fn split(text: Str) -> Spaced {
     space = text_of(chars[at..start])
     prove chars[..start] == chars[..at] + chars[at..start]
     if start == chars.size { return Spaced.new(pieces, space) }
-    end = token_end(chars, start)
+    end = token_end(chars, starts, start)
     prove chars[..end] == chars[..start] + chars[start..end]
     pieces.push(Piece { space, token: text_of(chars[start..end]) })
     at = end
@@ -36,12 +40,13 @@ fn space_end(chars: [Char], start: Size) -> Size {
   end
 }
 
-fn token_end(chars: [Char], start: Size) -> Size {
+fn token_end(chars: [Char], starts: [Bool], start: Size) -> Size {
+  require starts.size == chars.size
   require start < chars.size and not chars[start].is_space()
   claim start < result <= chars.size
   claim every c in chars[start..result] { not c.is_space() }
 
   var end = start + 1
-  while end < chars.size and not chars[end].is_space() { end += 1 }
+  while end < chars.size and not chars[end].is_space() and not starts[end] { end += 1 }
   end
 }

@@ -15,3 +15,65 @@ test "a blank text has no tokens, and still comes back" {
 }
 
 test "any text comes back exactly" (text: Text) { expect wordsplit.split(text).join() == text }
+
+test "punctuation is split off" {
+  expect cut("Stop, please.") == "Stop , please ."
+  expect cut("(\"Why?!\") she asked; [sic]") == "( \" Why ? ! \" ) she asked ; [ sic ]"
+  expect cut("¿Qué? «Oui» a,b and/or") == "¿ Qué ? « Oui » a , b and / or"
+  expect cut("$5 is 10% of €50") == "$ 5 is 10 % of € 50"
+}
+
+test "a mark that's written by repeating a character is one token" {
+  expect cut("Wait...no--**yes**—ok") == "Wait ... no -- ** yes ** — ok"
+}
+
+test "a number stays whole" {
+  number = each(
+    "3.14",
+    "1,000,000.50",
+    "3,14",
+    ".5",
+    "-5",
+    "+2.5",
+    "-.5",
+    "10:30",
+    "1/2",
+    "10–20",
+    "1e-5",
+    "٣.١٤",
+  )
+  expect cut("Say {number}.") == "Say {number} ."
+  expect cut("({number}), {number}, so") == "( {number} ) , {number} , so"
+}
+
+test "a mark beside a number isn't always part of it" {
+  expect cut("In 1999, 5 left. 6 came") == "In 1999 , 5 left . 6 came"
+  expect cut("2+2 (a)-1 so...5 $.50") == "2 + 2 ( a ) - 1 so ... 5 $ .50"
+}
+
+test "a word keeps its inner marks" {
+  word = each(
+    "well-known",
+    "o'clock",
+    "O’Brien",
+    "AT&T",
+    "snake_case",
+    "notes.txt",
+    "v1.2.3",
+    "co\u{ad}op",
+  )
+  expect cut("'{word}'!") == "' {word} ' !"
+}
+
+test "a missing space doesn't make two sentences one word" {
+  expect cut("Stop.Then go") == "Stop . Then go"
+}
+
+test "what a person sees as one character isn't cut" {
+  family = "👨\u{200d}👩\u{200d}👧"
+  expect cut("cafe\u{301}, {family}🇫🇷🇩🇪👍🏽!") == "cafe\u{301} , {family} 🇫🇷 🇩🇪 👍🏽 !"
+}
+
+test "an accent on a space is a token of its own" {
+  expect wordsplit.split("a \u{301}b").tokens() == ["a", "\u{301}", "b"]
+}

@@ -1,0 +1,52 @@
+// Finds where a word or a number ends.
+
+import unicode
+import ../text/chars { is_apostrophe, is_word_char }
+import ./glyphs { Glyphs }
+
+// Returns the end of the word or the number at `start`, if there is one.
+pub fn word_end(glyphs: Glyphs, start: Size) -> Size? {
+  var end = if is_word_char(glyphs.at(start)) { start } else { try first_digit(glyphs, start) }
+  while end < glyphs.chars.size and (is_word_char(glyphs.at(end)) or is_inner_mark(glyphs, end)) {
+    end += 1
+  }
+
+  end
+}
+
+// Skips a sign and a decimal point that belong to a number, as in -5, .5 and -.5.
+fn first_digit(glyphs: Glyphs, start: Size) -> Size? {
+  var at = start
+  if glyphs.at(at) is '-' | '+' | '−' { at += 1 }
+  if glyphs.at(at) == '.' { at += 1 }
+  if is_fresh_start(glyphs, start) and unicode.is_digit(glyphs.at(at)) { at } else { none }
+}
+
+// Whether a mark at this position can't belong to what comes before it.
+pub fn is_fresh_start(glyphs: Glyphs, at: Size) -> Bool {
+  before = glyphs.at(at - 1)
+  before.is_space()
+    or before == '"'
+    or unicode.category(before) is :open_punctuation | :initial_punctuation | :currency_symbol
+      | :math_symbol
+}
+
+// Whether a mark holds one word together, as in well-known, o'clock, 3.14, 10:30 and AT&T.
+fn is_inner_mark(glyphs: Glyphs, at: Size) -> Bool {
+  before = glyphs.at(at - 1)
+  after = glyphs.at(at + 1)
+  if not is_word_char(before) or not is_word_char(after) { return false }
+
+  mark = glyphs.at(at)
+  match mark {
+    '-' | '\u{2010}' | '\u{2011}' | '_' => true
+    // In "stop.Then", a space has been left out between two sentences.
+    '.' => unicode.is_upper(before)
+      or not unicode.is_upper(after)
+      or not unicode.is_lower(glyphs.at(at + 2))
+    ',' | ':' | '/' | '–' => unicode.is_digit(before) and unicode.is_digit(after)
+    '&' => unicode.is_upper(before) and unicode.is_upper(after)
+    // Format characters are invisible ones, such as the soft hyphen.
+    else => is_apostrophe(mark) or unicode.category(mark) == :format
+  }
+}

@@ -1,0 +1,10 @@
+// The classes of character that splitting and joining both ask about.
+
+import unicode
+
+// A letter or a number, in any script.
+pub fn is_word_char(c: Char) -> Bool {
+  unicode.is_letter(c) or unicode.category(c) is :decimal_number | :letter_number | :other_number
+}
+
+pub fn is_apostrophe(c: Char) -> Bool { c is '\'' | '’' }
