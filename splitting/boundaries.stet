@@ -2,6 +2,7 @@
 // put whitespace in a token.
 
 import unicode
+import ./contractions { apostrophe_word_end, ending_starts }
 import ./glyphs { Glyphs }
 import ./words { word_end }
 
@@ -23,7 +24,12 @@ fn starts_by_glyph(glyphs: Glyphs) -> List<Bool> {
   for at, glyph in glyphs.chars {
     if at < end or glyph.is_space() { continue }
     starts[at] = true
-    end = word_end(glyphs, at) else mark_end(glyphs, at)
+    if (word_end(glyphs, at) else apostrophe_word_end(glyphs, at)) is some(after_word) {
+      for ending in ending_starts(glyphs, at, after_word) { starts[ending] = true }
+      end = after_word
+    } else {
+      end = mark_end(glyphs, at)
+    }
   }
 
   starts

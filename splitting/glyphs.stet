@@ -1,4 +1,5 @@
 import unicode
+import ../text/chars { plain_char }
 
 // A text as the rules for splitting see it. A glyph is the first character of a grapheme, and
 // stands for all of it, so no rule can part a letter from its accent or cut an emoji in two.
@@ -18,4 +19,18 @@ pub fn Glyphs.skip(self, start: Size, passes: fn(Char) -> Bool) -> Size {
   var end = start
   while end < @chars.size and passes(@chars[end]) { end += 1 }
   end
+}
+
+// Whether `word`, which is in lowercase ASCII, is written at `start` in any case.
+pub fn Glyphs.spells(self, start: Size, word: Str) -> Bool {
+  for offset, letter in word.bytes {
+    if plain_char(@at(start + offset)) != Char(letter) { return false }
+  }
+
+  true
+}
+
+// Whether the glyphs from `start` to `end` are one of `words`.
+pub fn Glyphs.is_one_of(self, start: Size, end: Size, words: [Text]) -> Bool {
+  words.any(word => word.size == end - start and @spells(start, word))
 }

@@ -77,3 +77,25 @@ test "what a person sees as one character isn't cut" {
 test "an accent on a space is a token of its own" {
   expect wordsplit.split("a \u{301}b").tokens() == ["a", "\u{301}", "b"]
 }
+
+test "a contraction is split off" {
+  expect cut("Don't stop, please.") == "Do n't stop , please ."
+  expect cut("I'm, you're, he'd, we'll, they've, Ann's")
+    == "I 'm , you 're , he 'd , we 'll , they 've , Ann 's"
+  expect cut("can't won’t ISN'T IT’S") == "ca n't wo n’t IS N'T IT ’S"
+  expect cut("shouldn't've mother-in-law's 1990's") == "should n't 've mother-in-law 's 1990 's"
+}
+
+test "a contraction that's already apart stays one token" {
+  expect cut("do n't , John 's , I 'd've") == "do n't , John 's , I 'd 've"
+  expect cut("Yahoo!'s") == "Yahoo ! 's"
+}
+
+test "a clipped word keeps its apostrophe" {
+  expect cut("'Tis the '90s, get ’em") == "'Tis the '90s , get ’em"
+}
+
+test "a quotation mark isn't taken for a contraction" {
+  expect cut("'so' 's' 'D major' 're-entry now' the dogs' bowls")
+    == "' so ' ' s ' ' D major ' ' re-entry now ' the dogs ' bowls"
+}

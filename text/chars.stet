@@ -8,3 +8,8 @@ pub fn is_word_char(c: Char) -> Bool {
 }
 
 pub fn is_apostrophe(c: Char) -> Bool { c is '\'' | '’' }
+
+// The form of a character in our lists of words, which ignore case and the apostrophe's style.
+pub fn plain_char(c: Char) -> Char {
+  if is_apostrophe(c) { '\'' } else { c.lower_ascii() }
+}
