@@ -2,6 +2,7 @@
 // put whitespace in a token.
 
 import unicode
+import ./abbreviations { takes_period }
 import ./contractions { apostrophe_word_end, ending_starts }
 import ./glyphs { Glyphs }
 import ./words { word_end }
@@ -26,7 +27,7 @@ fn starts_by_glyph(glyphs: Glyphs) -> List<Bool> {
     starts[at] = true
     if (word_end(glyphs, at) else apostrophe_word_end(glyphs, at)) is some(after_word) {
       for ending in ending_starts(glyphs, at, after_word) { starts[ending] = true }
-      end = after_word
+      end = if takes_period(glyphs, at, after_word) { after_word + 1 } else { after_word }
     } else {
       end = mark_end(glyphs, at)
     }

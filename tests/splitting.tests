@@ -99,3 +99,30 @@ test "a quotation mark isn't taken for a contraction" {
   expect cut("'so' 's' 'D major' 're-entry now' the dogs' bowls")
     == "' so ' ' s ' ' D major ' ' re-entry now ' the dogs ' bowls"
 }
+
+test "an abbreviation keeps its period" {
+  abbreviation =
+    each("Mr.", "DR.", "etc.", "Inc.", "e.g.", "U.S.A.", "5p.m.", "Ph.D.", "non-U.S.", "et al.")
+  expect cut("See {abbreviation} now") == "See {abbreviation} now"
+  expect cut("({abbreviation}), {abbreviation}, {abbreviation}")
+    == "( {abbreviation} ) , {abbreviation} , {abbreviation}"
+}
+
+test "an initial keeps its period" {
+  expect cut("J. R. R. Tolkien met É. Zola.") == "J. R. R. Tolkien met É. Zola ."
+}
+
+test "some words are abbreviations only before a number" {
+  expect cut("See No. 5, fig. 2, Jan. 7. No. Ask Jan.")
+    == "See No. 5 , fig. 2 , Jan. 7 . No . Ask Jan ."
+}
+
+test "an ordinary word doesn't keep a period" {
+  word = each("I", "1st", "ms", "Al", "3.5", "example.com", "a")
+  expect cut("{word}. Next") == "{word} . Next"
+  expect cut("Try plan B.") == "Try plan B ."
+}
+
+test "an abbreviation is parted from what follows it" {
+  expect cut("the U.S.'s, Mr.Smith, etc... etc....") == "the U.S. 's , Mr. Smith , etc ... etc. ..."
+}
