@@ -3,6 +3,7 @@
 
 import unicode
 import ./abbreviations { takes_period }
+import ./addresses { address_end }
 import ./contractions { apostrophe_word_end, ending_starts }
 import ./glyphs { Glyphs }
 import ./words { word_end }
@@ -25,7 +26,9 @@ fn starts_by_glyph(glyphs: Glyphs) -> List<Bool> {
   for at, glyph in glyphs.chars {
     if at < end or glyph.is_space() { continue }
     starts[at] = true
-    if (word_end(glyphs, at) else apostrophe_word_end(glyphs, at)) is some(after_word) {
+    if address_end(glyphs, at) is some(after_address) {
+      end = after_address
+    } else if (word_end(glyphs, at) else apostrophe_word_end(glyphs, at)) is some(after_word) {
       for ending in ending_starts(glyphs, at, after_word) { starts[ending] = true }
       end = if takes_period(glyphs, at, after_word) { after_word + 1 } else { after_word }
     } else {

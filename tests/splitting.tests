@@ -126,3 +126,39 @@ test "an ordinary word doesn't keep a period" {
 test "an abbreviation is parted from what follows it" {
   expect cut("the U.S.'s, Mr.Smith, etc... etc....") == "the U.S. 's , Mr. Smith , etc ... etc. ..."
 }
+
+test "an address stays whole" {
+  address = each(
+    "ann@example.com",
+    "Ann.O'Neil+news@mail.Example.co.uk",
+    "zoë_@xn--bcher-kva.example",
+    "mailto:ann@example.com?subject=Hi",
+    "https://example.com/a,b/?q=1&r=%20#top",
+    "https://example.org/wiki/Mercury_(planet)",
+    "https://example.org/wiki/McDonald's",
+    "git+ssh://git@example.com:22/repo.git",
+    "http://[::1]:80/",
+    "www.Example.com",
+    "example.com",
+    "example.com/about?x=1",
+    "example.com:8080",
+    "192.0.2.1:80/status",
+    "@ann_lee",
+    "#news",
+  )
+
+  expect cut("See {address}.") == "See {address} ."
+  expect cut("({address}), \"{address}\" <{address}> '{address}'?!")
+    == "( {address} ) , \" {address} \" < {address} > ' {address} ' ? !"
+  expect cut("so...{address}—yes") == "so ... {address} — yes"
+}
+
+test "what follows an e-mail address is split off" {
+  expect cut("ann@example.com's ann@example.com--yes")
+    == "ann@example.com 's ann@example.com -- yes"
+}
+
+test "prose that's a little like an address is still split" {
+  expect cut("meet @ 5, #1, C# a.m./p.m. 1.5/day note:this")
+    == "meet @ 5 , # 1 , C # a.m. / p.m. 1.5 / day note : this"
+}
