@@ -1,25 +1,120 @@
 // Separates prose into words, contractions and punctuation, and joins edited tokens back into
 // naturally spaced text.
+//
+//     var prose = wordsplit.split("Don't stop.")  // Do, n't, stop and a period
+//     prose.splice(3, 3, [",", "please"])
+//     prose.join()                                // "Don't stop, please."
 
 pub module
 
 must only panic explicitly
 
+import ./joining/entries { Entry, are_entries_of, in_place_of }
+import ./joining/respace { respace }
 import ./splitting/split as splitting
 import ./text/spaced { Spaced, is_token }
 
-// A text that has been split into tokens.
-pub type Prose { source: Spaced }
+// A text that has been split into tokens. It remembers the original, so that spacing is decided
+// afresh only next to an edit.
+pub type Prose { original: Spaced, entries: List<Entry> }
+  claim are_entries_of(@entries, @original.pieces)
+
+// Why an edit was refused. A refused edit changes nothing.
+pub type EditError = out_of_range | empty_token | whitespace_in_token(Text)
+
+EditError is Shown {
+  fn text(self) -> Text {
+    match self {
+      :out_of_range => "the position is outside the tokens"
+      :empty_token => "a token can't be empty"
+      :whitespace_in_token(token) => "the token \"{token}\" contains whitespace"
+    }
+  }
+}
 
 // Splits a text into tokens. Any text will do.
-pub fn split(text: Str) -> Prose { Prose { source: splitting.split(text) } }
+pub fn split(text: Str) -> Prose {
+  original = splitting.split(text)
+  entries =
+    List.filled_by(original.pieces.size, at => Entry { token: original.pieces[at].token, slot: at })
+  Prose { original, entries }
+}
+
+// The number of tokens.
+pub fn Prose.size(self) -> Size { @entries.size }
+
+// Returns the token at a position, counted from 0.
+pub fn Prose.get(self, at: Int) -> Str? {
+  claim (result is not none) == (0 <= at < @size())
+  claim if result is some(token) { token == @tokens()[at] }
+
+  entry = try @entries.get(at)
+  entry.token
+}
 
 // Returns a copy of the tokens.
 pub fn Prose.tokens(self) -> List<Text> {
   claim every token in result { is_token(token) }
 
-  @source.pieces.map(piece => piece.token)
+  @entries.map(entry => entry.token)
+}
+
+// Puts `tokens` in place of those from `start` up to, but not including, `end`.
+pub fn Prose.splice(edit self, start: Int, end: Int, tokens: [Text]) fails EditError {
+  claim succeeds == (0 <= start <= end <= old @size() and every token in tokens { is_token(token) })
+  claim if succeeds {
+    @tokens() == (old self).tokens()[..start] + tokens + (old self).tokens()[end..]
+  } else {
+    identical(self, old self)
+  }
+
+  // The other tokens keep their places in the original, and so their spacing.
+  claim if succeeds {
+    identical(@original, old @original)
+      and @entries[..start] == (old @entries)[..start]
+      and @entries[start + tokens.size..] == (old @entries)[end..]
+  }
+
+  if not (0 <= start <= end <= @entries.size) { fail :out_of_range }
+  check_tokens(tokens)
+  @entries.replace_range(start, end, in_place_of(@entries[start..end], tokens))
+}
+
+// Inserts a token before the one at `at`, or at the end if `at` is the number of tokens.
+pub fn Prose.insert(edit self, at: Int, token: Str) fails EditError {
+  claim succeeds == (0 <= at <= old @size() and is_token(token))
+  claim if succeeds {
+    @tokens() == (old self).tokens()[..at] + [token] + (old self).tokens()[at..]
+  }
+
+  @splice(at, at, [token])
+}
+
+pub fn Prose.remove(edit self, at: Int) fails EditError {
+  claim succeeds == (0 <= at < old @size())
+  claim if succeeds { @tokens() == (old self).tokens().without(at) }
+
+  if at >= @entries.size { fail :out_of_range }
+  @splice(at, at + 1, [])
+}
+
+// Replacing a token with the same text doesn't count as an edit.
+pub fn Prose.replace(edit self, at: Int, token: Str) fails EditError {
+  claim succeeds == (0 <= at < old @size() and is_token(token))
+  claim if succeeds { @tokens() == (old self).tokens().with_item_at(at, token) }
+
+  if at >= @entries.size { fail :out_of_range }
+  @splice(at, at + 1, [token])
 }
 
 // Joins the tokens into a text.
-pub fn Prose.join(self) -> Text { @source.text() }
+pub fn Prose.join(self) -> Text { respace(@original, @entries).text() }
+
+fn check_tokens(tokens: [Text]) fails EditError {
+  claim succeeds == every token in tokens { is_token(token) }
+
+  for token in tokens {
+    if token.is_empty() { fail :empty_token }
+    if token.chars.any(c => c.is_space()) { fail :whitespace_in_token(token) }
+  }
+}

@@ -23,6 +23,11 @@ pub fn Spaced.new(take pieces: List<Piece>, take tail: Text) -> Spaced {
   Spaced { pieces, tail }
 }
 
+// The whitespace before the first token.
+pub fn Spaced.head(self) -> Str {
+  if @pieces.is_empty() { "" } else { @pieces[0].space }
+}
+
 pub spec fn spelled(pieces: [Piece]) -> [u8] {
   pieces.flat_map(piece => piece.space.bytes + piece.token.bytes)
 }

@@ -1,0 +1,54 @@
+// Decides the whitespace between edited tokens.
+
+import ../text/spaced { Piece, Spaced, is_token, is_whitespace }
+import ./entries { Entry, are_entries_of, kept_space }
+import ./marks { Cling, kind_of }
+
+// What the rules ask of the whitespace between two tokens.
+pub spec fn is_well_spaced(original: [Piece], left: Entry, space: Str, right: Entry) -> Bool {
+  if left.slot is some(slot)
+      and right.slot == some(slot + 1)
+      and slot + 1 < original.size
+      and left.token == original[slot].token
+      and right.token == original[slot + 1].token {
+    space == original[slot + 1].space
+  } else if kind_of(left.token) == :opening or kind_of(right.token) == :closing {
+    space == ""
+  } else {
+    if kind_of(left.token) == :word and kind_of(right.token) == :word { space != "" }
+  }
+}
+
+pub fn respace(original: Spaced, entries: [Entry]) -> Spaced {
+  proved require are_entries_of(entries, original.pieces)
+  claim result.pieces.size == entries.size
+  claim every at, piece in result.pieces { piece.token == entries[at].token }
+  claim every at in 1..entries.size {
+    is_well_spaced(original.pieces, entries[at - 1], result.pieces[at].space, entries[at])
+  }
+
+  // The whitespace at the two ends of the text stays.
+  claim if entries.size > 0 {
+    result.head() == original.head() and result.tail == original.tail
+  }
+
+  claim if entries.size == 0 { result.tail == original.head().bytes + original.tail.bytes }
+
+  clings = entries.map(entry => kind_of(entry.token).usual_cling)
+  pieces = List.filled_by(entries.size, at => {
+    space = if at == 0 {
+      original.head()
+    } else {
+      kept_space(original.pieces, entries[at - 1], entries[at])
+        else fresh_space(clings[at - 1], clings[at])
+    }
+
+    Piece { space, token: entries[at].token }
+  })
+
+  Spaced(pieces, if entries.is_empty() { original.head() + original.tail } else { original.tail })
+}
+
+fn fresh_space(left: Cling, right: Cling) -> Str {
+  if left.to_right or right.to_left { "" } else { " " }
+}
