@@ -2,6 +2,7 @@
 
 import ../text/spaced { Piece, Spaced, is_token, is_whitespace }
 import ./entries { Entry, are_entries_of, kept_space }
+import ./line_breaks
 import ./marks { Cling, kind_of }
 
 // What the rules ask of the whitespace between two tokens.
@@ -35,12 +36,16 @@ pub fn respace(original: Spaced, entries: [Entry]) -> Spaced {
   claim if entries.size == 0 { result.tail == original.head().bytes + original.tail.bytes }
 
   clings = entries.map(entry => kind_of(entry.token).usual_cling)
+  places = line_breaks.places(original.pieces, entries, clings)
   pieces = List.filled_by(entries.size, at => {
     space = if at == 0 {
       original.head()
     } else {
-      kept_space(original.pieces, entries[at - 1], entries[at])
-        else fresh_space(clings[at - 1], clings[at])
+      kept_space(original.pieces, entries[at - 1], entries[at]) else fresh_space(
+        clings[at - 1],
+        line_breaks.line_break(original.pieces, places[at - 1], places[at]),
+        clings[at],
+      )
     }
 
     Piece { space, token: entries[at].token }
@@ -49,6 +54,6 @@ pub fn respace(original: Spaced, entries: [Entry]) -> Spaced {
   Spaced(pieces, if entries.is_empty() { original.head() + original.tail } else { original.tail })
 }
 
-fn fresh_space(left: Cling, right: Cling) -> Str {
-  if left.to_right or right.to_left { "" } else { " " }
+fn fresh_space(left: Cling, line_break: Str?, right: Cling) -> Str {
+  if left.to_right or right.to_left { "" } else { line_break else " " }
 }
