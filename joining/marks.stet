@@ -4,36 +4,41 @@ import unicode
 import ../text/chars { is_word_char, plain_char }
 import ../text/endings { endings }
 
-// The sides on which a token has no space.
+// The sides on which a token has no space. One that clings pulls its neighbor onto its line, while
+// one that only touches leaves a line break where it is.
 pub table Cling | to_left: Bool | to_right: Bool {
   neither       | false         | false
   left          | true          | false
   right         | false         | true
+  touches_left  | true          | false
+  touches_right | false         | true
+  touches_both  | true          | true
 }
 
-pub table Kind | usual_cling: Cling {
-  word         | :neither
-  opening      | :right
-  closing      | :left  // This includes the endings of contractions.
-  symbol       | :neither
-}
+// The endings of contractions count as closing marks, and slashes as dashes.
+pub type Kind = word | opening | closing | dash | symbol
 
 pub fn kind_of(token: Str) -> Kind {
   if is_ending(token) { return :closing }
   if token.chars.any(is_word_char) { return :word }
 
-  mark = token.chars.first() else panic("no token is empty")
+  mark = first_char(token)
   match mark {
+    '.' if token.starts_with("..") => :symbol  // An ellipsis may stand on either side of a word.
     '.' | ',' | ';' | ':' | '!' | '?' | '‽' => :closing
     '。' | '、' | '，' | '；' | '：' | '！' | '？' | '،' | '؛' | '؟' | '।' => :closing
     '¿' | '¡' => :opening
+    '/' | '\\' => :dash
     else => match unicode.category(mark) {
       :open_punctuation => :opening
       :close_punctuation => :closing
+      :dash_punctuation => :dash
       else => :symbol
     }
   }
 }
+
+pub fn first_char(token: Str) -> Char { token.chars.first() else panic("no token is empty") }
 
 fn is_ending(token: Str) -> Bool {
   (token.has('\'') or token.contains("’"))

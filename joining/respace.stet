@@ -1,6 +1,7 @@
 // Decides the whitespace between edited tokens.
 
 import ../text/spaced { Piece, Spaced, is_token, is_whitespace }
+import ./clings { clings_of }
 import ./entries { Entry, are_entries_of, kept_space }
 import ./line_breaks
 import ./marks { Cling, kind_of }
@@ -35,17 +36,16 @@ pub fn respace(original: Spaced, entries: [Entry]) -> Spaced {
 
   claim if entries.size == 0 { result.tail == original.head().bytes + original.tail.bytes }
 
-  clings = entries.map(entry => kind_of(entry.token).usual_cling)
+  clings = clings_of(original.pieces, entries)
   places = line_breaks.places(original.pieces, entries, clings)
   pieces = List.filled_by(entries.size, at => {
     space = if at == 0 {
       original.head()
     } else {
-      kept_space(original.pieces, entries[at - 1], entries[at]) else fresh_space(
-        clings[at - 1],
-        line_breaks.line_break(original.pieces, places[at - 1], places[at]),
-        clings[at],
-      )
+      kept_space(original.pieces, entries[at - 1], entries[at]) else {
+        line_break = line_breaks.line_break(original.pieces, places[at - 1], places[at])
+        fresh_space(clings[at - 1], line_break, clings[at])
+      }
     }
 
     Piece { space, token: entries[at].token }
@@ -55,5 +55,6 @@ pub fn respace(original: Spaced, entries: [Entry]) -> Spaced {
 }
 
 fn fresh_space(left: Cling, line_break: Str?, right: Cling) -> Str {
-  if left.to_right or right.to_left { "" } else { line_break else " " }
+  if left == :right or right == :left { return "" }
+  line_break else if left.to_right or right.to_left { "" } else { " " }
 }

@@ -1,0 +1,75 @@
+// Works out which side each token clings to.
+
+import unicode
+import ../text/spaced { Piece }
+import ./entries { Entry }
+import ./habits { Habit, habits_of }
+import ./marks { Cling, Kind, first_char, kind_of }
+
+pub fn clings_of(original: [Piece], entries: [Entry]) -> List<Cling> {
+  claim result.size == entries.size
+  claim every at, entry in entries {
+    match kind_of(entry.token) {
+      :word => result[at] == :neither
+      :opening => result[at] == :right
+      :closing => result[at] == :left
+      else => true
+    }
+  }
+
+  habits = habits_of(original)
+  kinds = entries.map(entry => kind_of(entry.token))
+  List.filled_by(entries.size, at => match kinds[at] {
+    :word => Cling.neither
+    :opening => :right
+    :closing => :left
+    :dash | :symbol => if inherited_habit(habits, entries, at, kinds[at]) is some(habit) {
+      touching(habit.leans_left, habit.leans_right)
+    } else {
+      usual_cling(entries, at)
+    }
+  })
+}
+
+// A mark has the habit of the original token that it is, or that it replaced, if they're of one
+// kind. Where several tokens replaced one, only the first has.
+fn inherited_habit(habits: [Habit], entries: [Entry], at: Size, kind: Kind) -> Habit? {
+  require at < entries.size
+
+  slot = try entries[at].slot
+  if at > 0 and entries[at - 1].slot == slot { return none }
+  habit = habits.get(slot) else panic("a slot is in the original")
+  if habit.kind == kind { habit } else { none }
+}
+
+// How a dash or a symbol is spaced when the original doesn't say.
+fn usual_cling(entries: [Entry], at: Size) -> Cling {
+  require at < entries.size
+
+  token = entries[at].token
+  follows_number = at > 0 and entries[at - 1].token.chars.last() is some(c) and unicode.is_digit(c)
+  precedes_number = entries.get(at + 1) is some(next) and starts_with_number(next.token)
+  match first_char(token) {
+    '-' if token == "-" => :neither  // A word keeps its own hyphens, so this one is a dash.
+    '-' | '—' | '―' | '\u{2010}' | '\u{2011}' | '/' | '\\' => :touches_both
+    '–' if follows_number and precedes_number => :touches_both
+    '.' | '…' | '%' | '‰' | '°' | '′' | '\u{2033}' | '™' | '®' | '†' | '‡' => :touches_left
+    '#' => touching(false, precedes_number)
+    else => if unicode.category(first_char(token)) == :currency_symbol {
+      touching(follows_number and not precedes_number, precedes_number)
+    } else {
+      :neither
+    }
+  }
+}
+
+fn starts_with_number(token: Str) -> Bool {
+  token.trim_start_chars(ascii_set("+-.")).chars.first() is some(c) and unicode.is_digit(c)
+}
+
+table touching(left: Bool, right: Bool) -> Cling {
+  false | false => :neither
+  true  | false => :touches_left
+  false | true  => :touches_right
+  true  | true  => :touches_both
+}

@@ -1,0 +1,40 @@
+// Reads from the original text how its author spaced each mark, since "a—b" and "a — b" are both
+// right, and only the spacing says which way the stars in "*so*" face.
+
+import ../text/spaced { Piece }
+import ./marks { Kind, kind_of }
+
+// A mark leans on a side if it's written against a word there, perhaps with other marks between.
+// The star in "(* a" doesn't lean left, since it's the bracket that clings.
+pub data Habit { kind: Kind, leans_left: Bool = false, leans_right: Bool = false }
+
+pub fn habits_of(original: [Piece]) -> List<Habit> {
+  claim result.size == original.size
+
+  var habits = original.map(piece => Habit { kind: kind_of(piece.token) })
+  for at in 1..original.size {
+    habits[at].leans_left = original[at].space.is_empty() and ends_a_word(habits[at - 1])
+  }
+
+  for at in reverse 1..original.size {
+    habits[at - 1].leans_right = original[at].space.is_empty() and starts_a_word(habits[at])
+  }
+
+  habits
+}
+
+fn ends_a_word(habit: Habit) -> Bool {
+  match habit.kind {
+    :word | :closing => true
+    :opening | :dash => false
+    :symbol => habit.leans_left
+  }
+}
+
+fn starts_a_word(habit: Habit) -> Bool {
+  match habit.kind {
+    :word | :opening => true
+    :closing | :dash => false
+    :symbol => habit.leans_right
+  }
+}

@@ -1,0 +1,54 @@
+import ./edits { inserted, removed, replaced, spliced }
+
+test "a dash keeps the spacing that its author gave it" {
+  dash = each("—", " — ", "--", " -- ", " - ", " – ", "/", " / ")
+  expect replaced("cats{dash}dogs", 0, "mice") == "mice{dash}dogs"
+  expect replaced("cats{dash}dogs", 2, "mice") == "cats{dash}mice"
+  expect replaced("pre- and post-war", 2, "or") == "pre- or post-war"
+}
+
+test "a symbol keeps the side that its author put it on" {
+  expect replaced("so **very** good", 2, "truly") == "so **truly** good"
+  expect inserted("so **very** good", 1, "truly") == "so truly **very** good"
+  expect replaced("2 * 3", 2, "4") == "2 * 4"
+  expect replaced("costs $5 now", 2, "6") == "costs $6 now"
+  expect replaced("costs 5 € now", 1, "6") == "costs 6 € now"
+  expect replaced("at 5°C", 3, "F") == "at 5°F"
+  expect replaced("Wait... ...what", 3, "who") == "Wait... ...who"
+}
+
+test "a symbol doesn't take a neighbor's clinging for its own" {
+  expect removed("costs ($5", 1) == "costs $5"
+  expect removed("costs—$5", 1) == "costs $5"
+  expect replaced("5%, then", 2, "and") == "5% and then"
+}
+
+test "a mark takes over the spacing of one of its kind" {
+  expect replaced("cats - dogs", 1, "—") == "cats — dogs"
+  expect replaced("costs 5 € now", 2, "$") == "costs 5 $ now"
+  expect replaced("cats, dogs", 1, "—") == "cats—dogs"
+  expect spliced("5% 6", 1, 2, ["%", "&"]) == "5% & 6"
+}
+
+test "a new dash or symbol gets its usual spacing" {
+  tight = each("—", "--", "/")
+  expect inserted("a b", 1, tight) == "a{tight}b"
+  loose = each("-", "–", "&", "+", "#", "$", "😀")
+  expect inserted("a b", 1, loose) == "a {loose} b"
+  trailing = each("...", "…", "%", "™")
+  expect inserted("a b", 1, trailing) == "a{trailing} b"
+}
+
+test "a new sign clings to its number" {
+  expect inserted("pay 5 now", 1, "$") == "pay $5 now"
+  expect inserted("in 1999 .50", 2, "$") == "in 1999 $.50"
+  expect inserted("pay 5 now", 2, "€") == "pay 5€ now"
+  expect inserted("the 1 hit", 1, "#") == "the #1 hit"
+  expect inserted("pages 5 9", 2, "–") == "pages 5–9"
+}
+
+test "a dash or a symbol doesn't pull two lines together" {
+  expect inserted("Wait\n\nNext", 1, "—") == "Wait—\n\nNext"
+  expect removed("a\nb😀 c", 1) == "a\n😀 c"
+  expect replaced("- one\n- two", 1, "six") == "- six\n- two"
+}
