@@ -3,8 +3,9 @@
 import unicode
 import ../text/spaced { Piece }
 import ./entries { Entry }
-import ./habits { Habit, habits_of }
-import ./marks { Cling, Kind, first_char, kind_of }
+import ./habits { habits_of, inherited_habit }
+import ./marks { Cling, first_char, kind_of }
+import ./quotes { quote_clings }
 
 pub fn clings_of(original: [Piece], entries: [Entry]) -> List<Cling> {
   claim result.size == entries.size
@@ -19,27 +20,18 @@ pub fn clings_of(original: [Piece], entries: [Entry]) -> List<Cling> {
 
   habits = habits_of(original)
   kinds = entries.map(entry => kind_of(entry.token))
+  quotes = quote_clings(entries, kinds, habits)
   List.filled_by(entries.size, at => match kinds[at] {
     :word => Cling.neither
     :opening => :right
     :closing => :left
+    :quote => quotes[at]
     :dash | :symbol => if inherited_habit(habits, entries, at, kinds[at]) is some(habit) {
       touching(habit.leans_left, habit.leans_right)
     } else {
       usual_cling(entries, at)
     }
   })
-}
-
-// A mark has the habit of the original token that it is, or that it replaced, if they're of one
-// kind. Where several tokens replaced one, only the first has.
-fn inherited_habit(habits: [Habit], entries: [Entry], at: Size, kind: Kind) -> Habit? {
-  require at < entries.size
-
-  slot = try entries[at].slot
-  if at > 0 and entries[at - 1].slot == slot { return none }
-  habit = habits.get(slot) else panic("a slot is in the original")
-  if habit.kind == kind { habit } else { none }
 }
 
 // How a dash or a symbol is spaced when the original doesn't say.

@@ -2,6 +2,7 @@
 // right, and only the spacing says which way the stars in "*so*" face.
 
 import ../text/spaced { Piece }
+import ./entries { Entry }
 import ./marks { Kind, kind_of }
 
 // A mark leans on a side if it's written against a word there, perhaps with other marks between.
@@ -23,11 +24,22 @@ pub fn habits_of(original: [Piece]) -> List<Habit> {
   habits
 }
 
+// A mark has the habit of the original token that it is, or that it replaced, if they're of one
+// kind. Where several tokens replaced one, only the first has.
+pub fn inherited_habit(habits: [Habit], entries: [Entry], at: Size, kind: Kind) -> Habit? {
+  require at < entries.size
+
+  slot = try entries[at].slot
+  if at > 0 and entries[at - 1].slot == slot { return none }
+  habit = habits.get(slot) else panic("a slot is in the original")
+  if habit.kind == kind { habit } else { none }
+}
+
 fn ends_a_word(habit: Habit) -> Bool {
   match habit.kind {
     :word | :closing => true
     :opening | :dash => false
-    :symbol => habit.leans_left
+    :quote | :symbol => habit.leans_left
   }
 }
 
@@ -35,6 +47,6 @@ fn starts_a_word(habit: Habit) -> Bool {
   match habit.kind {
     :word | :opening => true
     :closing | :dash => false
-    :symbol => habit.leans_right
+    :quote | :symbol => habit.leans_right
   }
 }

@@ -16,7 +16,7 @@ pub table Cling | to_left: Bool | to_right: Bool {
 }
 
 // The endings of contractions count as closing marks, and slashes as dashes.
-pub type Kind = word | opening | closing | dash | symbol
+pub type Kind = word | opening | closing | quote | dash | symbol
 
 pub fn kind_of(token: Str) -> Kind {
   if is_ending(token) { return :closing }
@@ -28,10 +28,12 @@ pub fn kind_of(token: Str) -> Kind {
     '.' | ',' | ';' | ':' | '!' | '?' | '‽' => :closing
     '。' | '、' | '，' | '；' | '：' | '！' | '？' | '،' | '؛' | '؟' | '।' => :closing
     '¿' | '¡' => :opening
+    '"' | '\'' | '`' => :quote
     '/' | '\\' => :dash
     else => match unicode.category(mark) {
       :open_punctuation => :opening
       :close_punctuation => :closing
+      :initial_punctuation | :final_punctuation => :quote
       :dash_punctuation => :dash
       else => :symbol
     }

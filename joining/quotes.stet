@@ -1,0 +1,99 @@
+// Works out which quotation marks open and which close.
+//
+// Most are settled one by one: by the original's spacing, by their shape or by their neighbors. The
+// straight ones that are left take turns to open and to close.
+
+import unicode
+import ./entries { Entry }
+import ./habits { Habit, inherited_habit }
+import ./marks { Cling, Kind, first_char }
+
+// Marks are paired only within their family.
+const families: List<Text> = ["\"“”", "'‘’", "`"]
+
+// Returns a cling for each entry, which is :neither for those that aren't quotation marks.
+pub fn quote_clings(entries: [Entry], kinds: [Kind], habits: [Habit]) -> List<Cling> {
+  require kinds.size == entries.size
+  claim result.size == entries.size
+
+  var clings = List.filled_by(entries.size, at => if kinds[at] == :quote {
+    settled_cling(entries, kinds, habits, at)
+  } else {
+    Cling.neither
+  })
+
+  for family in families {
+    var unsettled = List<Size>(), was_open = false
+    for at, entry in entries {
+      if kinds[at] != :quote or not family.chars.has(first_char(entry.token)) { continue }
+      if clings[at] == :neither {
+        unsettled.push(at)
+      } else {
+        take_turns(edit clings, entries, unsettled, was_open, next_closes: clings[at] == :left)
+        unsettled.clear()
+        was_open = clings[at] == :right
+      }
+    }
+
+    take_turns(edit clings, entries, unsettled, was_open, next_closes: false)
+  }
+
+  clings
+}
+
+// Returns :neither for a mark that only pairing can settle.
+fn settled_cling(entries: [Entry], kinds: [Kind], habits: [Habit], at: Size) -> Cling {
+  require at < entries.size and kinds.size == entries.size
+
+  // The original comes before the shape, since “ closes a quotation in German.
+  if inherited_habit(habits, entries, at, :quote) is some(habit)
+      and habit.leans_left != habit.leans_right {
+    return if habit.leans_left { :left } else { :right }
+  }
+
+  match unicode.category(first_char(entries[at].token)) {
+    :initial_punctuation => :right
+    :final_punctuation => :left
+    _ if at == 0 or kinds[at - 1] == :opening => :right
+    _ if at + 1 == kinds.size or kinds[at + 1] == :closing => :left
+    else => :neither
+  }
+}
+
+// Settles the marks that lie between two settled ones of their family. `was_open` says whether the
+// one before them opens, and `next_closes` whether the one after them closes.
+fn take_turns(
+  edit clings: [Cling],
+  entries: [Entry],
+  unsettled: [Size],
+  was_open: Bool,
+  next_closes: Bool,
+) {
+  require clings.size == entries.size
+  proved require every at in unsettled { at < entries.size }
+
+  // A mark that opens and is never closed, as in 'cause, mustn't turn the later pairs inside out.
+  is_odd = unsettled.size % 2 == 1
+  var is_open = was_open and (is_odd or next_closes)
+
+  has_spare = is_odd == (is_open == next_closes)
+  possessive = if has_spare {
+    unsettled.last_where(at => may_be_possessive(entries, at))
+  } else {
+    none
+  }
+
+  for at in unsettled {
+    if at == possessive {
+      clings[at] = :left
+    } else {
+      clings[at] = if is_open { :left } else { :right }
+      is_open = not is_open
+    }
+  }
+}
+
+// Whether a mark could be the apostrophe in "the dogs' bowls".
+fn may_be_possessive(entries: [Entry], at: Size) -> Bool {
+  entries.get(at)?.token == "'" and entries.get(at - 1)?.token.bytes.last() is some('s' | 'S')
+}

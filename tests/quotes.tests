@@ -1,0 +1,67 @@
+import wordsplit
+import ./edits { inserted, removed, replaced, spliced }
+
+// Puts a mark before the token at `start`, and another before the one at `end`.
+fn quoted(text: Str, start: Int, end: Int, opening: Str, closing: Str) -> Text {
+  var prose = wordsplit.split(text)
+  prose.insert(end, closing)
+  prose.insert(start, opening)
+  prose.join()
+}
+
+test "a new pair of quotation marks opens and closes" {
+  (opening, closing) =
+    each(("\"", "\""), ("'", "'"), ("`", "`"), ("“", "”"), ("‘", "’"), ("«", "»"))
+  expect quoted("she says yes now", 2, 3, opening, closing) == "she says {opening}yes{closing} now"
+  expect quoted("yes.", 0, 2, opening, closing) == "{opening}yes.{closing}"
+}
+
+test "an original quotation mark keeps its side" {
+  expect replaced("say \"hi\" now", 2, "bye") == "say \"bye\" now"
+  expect inserted("say \"hi\" now", 1, "just") == "say just \"hi\" now"
+  expect inserted("say \"hi\" now", 4, "right") == "say \"hi\" right now"
+  expect replaced("so \"'Hi,'\" he said", 3, "Bye") == "so \"'Bye,'\" he said"
+  expect replaced("a 6\" nail and a 2\" pin", 6, "3") == "a 6\" nail and a 3\" pin"
+  expect replaced("sagt „ja“ dazu", 2, "nein") == "sagt „nein“ dazu"
+}
+
+test "a quotation mark keeps its side when its partner is removed" {
+  expect spliced("say \"hi there\" now", 1, 4, ["bye"]) == "say bye\" now"
+}
+
+test "a quotation mark that's replaced by another keeps its side" {
+  expect replaced("the dogs’ bowls", 2, "'") == "the dogs' bowls"
+  expect replaced("“Hi there” he said", 3, "\"") == "“Hi there\" he said"
+}
+
+test "a mark that the original's spacing doesn't settle is paired" {
+  expect replaced("so \"Wait—\" he said", 5, "she") == "so \"Wait—\" she said"
+  expect replaced("he said,\"Hi\" twice", 2, ":") == "he said: \"Hi\" twice"
+  expect replaced("say \" hi \" now", 2, "bye") == "say \"bye\" now"
+}
+
+test "new marks inside a quotation interrupt it, and those of another family nest" {
+  expect spliced("\"Yes, go on\"", 3, 3, ["\"", "he", "said", ",", "\""])
+    == "\"Yes,\" he said, \"go on\""
+  expect quoted("\"a big dog\"", 2, 3, "'", "'") == "\"a 'big' dog\""
+}
+
+test "a new mark closes a quotation that was left open" {
+  expect inserted("\"Hi there he said", 3, "\"") == "\"Hi there\" he said"
+}
+
+test "a stray opening mark doesn't turn a new pair inside out" {
+  expect quoted("'cause he says hi now", 4, 5, "'", "'") == "'cause he says 'hi' now"
+}
+
+test "a lone apostrophe after an s is a possessive" {
+  expect inserted("the dogs bowls", 2, "'") == "the dogs' bowls"
+  expect inserted("'the dogs bowls'", 3, "'") == "'the dogs' bowls'"
+  expect inserted("just cause I can", 1, "'") == "just 'cause I can"
+}
+
+test "a quotation mark stays with its paragraph" {
+  expect inserted("\"One.\n\nTwo.", 3, "\"") == "\"One.\"\n\nTwo."
+  expect quoted("One.\n\nTwo.", 2, 4, "\"", "\"") == "One.\n\n\"Two.\""
+  expect removed("\"One.\"\n\n\"Oh two.\"", 5) == "\"One.\"\n\n\"two.\""
+}
