@@ -9,6 +9,7 @@ pub module
 
 must only panic explicitly
 
+import ./joining/align { aligned }
 import ./joining/entries { Entry, are_entries_of, in_place_of }
 import ./joining/respace { respace }
 import ./splitting/split as splitting
@@ -107,8 +108,27 @@ pub fn Prose.replace(edit self, at: Int, token: Str) fails EditError {
   @splice(at, at + 1, [token])
 }
 
+// Takes a whole new list of tokens, such as what a tool made of `tokens()`, and works out the edits
+// by comparing the two lists.
+pub fn Prose.set_tokens(edit self, tokens: [Text]) fails EditError {
+  claim succeeds == every token in tokens { is_token(token) }
+  claim if succeeds { @tokens() == tokens } else { identical(self, old self) }
+
+  check_tokens(tokens)
+  @entries = aligned(@entries, tokens)
+}
+
 // Joins the tokens into a text.
 pub fn Prose.join(self) -> Text { respace(@original, @entries).text() }
+
+// Joins tokens that have no original text, so that all of their spacing is decided afresh.
+pub fn join(tokens: [Text]) -> Text fails EditError {
+  claim succeeds == every token in tokens { is_token(token) }
+
+  var prose = split("")
+  prose.splice(0, 0, tokens)
+  prose.join()
+}
 
 fn check_tokens(tokens: [Text]) fails EditError {
   claim succeeds == every token in tokens { is_token(token) }

@@ -1,0 +1,55 @@
+import unicode
+import wordsplit
+
+fn list_of(tokens: Str) -> List<Text> { unicode.words(tokens).map(token => copy token) }
+
+fn rewritten(text: Str, tokens: Str) -> Text {
+  var prose = wordsplit.split(text)
+  prose.set_tokens(list_of(tokens))
+  prose.join()
+}
+
+test "a new list changes the spacing only where it differs" {
+  expect rewritten("a  b ,c  d\te  f  g", "new a b , c x e g") == "new a  b ,c x e g"
+  expect rewritten(" a  b\n", "") == " \n"
+}
+
+test "setting the same tokens changes nothing" (text: Text) {
+  var prose = wordsplit.split(text)
+  prose.set_tokens(prose.tokens())
+  expect prose.join() == text
+}
+
+test "changing every word keeps the lines and the marks as they were" {
+  text = "Title\n\n\"Don't,\" he said — *twice*.\n  It's 5 € (or $6).\n"
+  var prose = wordsplit.split(text)
+  prose.set_tokens(prose.tokens().map(token => unicode.upper(token)))
+  expect prose.join() == unicode.upper(text)
+}
+
+test "a new closing quotation mark isn't taken for an old opening one" {
+  expect rewritten("\"A\" x \"B\" z", "\" C \" B z") == "\"C\" B z"
+}
+
+test "a list with a bad token is refused" {
+  var prose = wordsplit.split("a  b")
+  expect prose.set_tokens(["a", ""]) fails :empty_token
+  expect prose.join() == "a  b"
+  expect wordsplit.join(["a b"]) fails :whitespace_in_token("a b")
+}
+
+test "tokens with no original are joined naturally" {
+  expect wordsplit.join(list_of("do n't stop , please .")) == "don't stop, please."
+  expect wordsplit.join([]) == ""
+}
+
+test "ordinary prose survives losing all of its spacing" {
+  text = each(
+    "\"I can't,\" said Dr. Lee (who'd paid $3.50, or 10%), \"and I won't!\"",
+    "She said, \"He yelled 'stop' twice.\" Then—nothing... Why?",
+    "The dogs' bowls aren't at https://example.com/a?b=1; ask ann@example.com.",
+    "¿Qué? “It’s ‘fine’,” and/or [sic], e.g. the U.S.'s #1 hit.",
+  )
+
+  expect wordsplit.join(wordsplit.split(text).tokens()) == text
+}
