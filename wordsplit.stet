@@ -11,9 +11,9 @@ must only panic explicitly
 
 import ./joining/align { aligned }
 import ./joining/entries { Entry, are_entries_of, in_place_of }
-import ./joining/respace { respace }
+import ./joining/respace { is_respacing, respace }
 import ./splitting/split as splitting
-import ./text/spaced { Spaced, is_token }
+import ./text/spaced { Spaced, is_token, spelled }
 
 // A text that has been split into tokens. It remembers the original, so that spacing is decided
 // afresh only next to an edit.
@@ -35,6 +35,12 @@ EditError is Shown {
 
 // Splits a text into tokens. Any text will do.
 pub fn split(text: Str) -> Prose {
+  claim spelled(result.original.pieces) + result.original.tail.bytes == text
+  claim result.entries.size == result.original.pieces.size
+  claim every at, entry in result.entries {
+    entry.slot == some(at) and entry.token == result.original.pieces[at].token
+  }
+
   original = splitting.split(text)
   entries =
     List.filled_by(original.pieces.size, at => Entry { token: original.pieces[at].token, slot: at })
@@ -64,16 +70,9 @@ pub fn Prose.tokens(self) -> List<Text> {
 pub fn Prose.splice(edit self, start: Int, end: Int, tokens: [Text]) fails EditError {
   claim succeeds == (0 <= start <= end <= old @size() and every token in tokens { is_token(token) })
   claim if succeeds {
-    @tokens() == (old self).tokens()[..start] + tokens + (old self).tokens()[end..]
+    @is_splice_of(old self, start, end, tokens)
   } else {
     identical(self, old self)
-  }
-
-  // The other tokens keep their places in the original, and so their spacing.
-  claim if succeeds {
-    identical(@original, old @original)
-      and @entries[..start] == (old @entries)[..start]
-      and @entries[start + tokens.size..] == (old @entries)[end..]
   }
 
   if not (0 <= start <= end <= @entries.size) { fail :out_of_range }
@@ -84,16 +83,14 @@ pub fn Prose.splice(edit self, start: Int, end: Int, tokens: [Text]) fails EditE
 // Inserts a token before the one at `at`, or at the end if `at` is the number of tokens.
 pub fn Prose.insert(edit self, at: Int, token: Str) fails EditError {
   claim succeeds == (0 <= at <= old @size() and is_token(token))
-  claim if succeeds {
-    @tokens() == (old self).tokens()[..at] + [token] + (old self).tokens()[at..]
-  }
+  claim if succeeds { @is_splice_of(old self, at, at, [token]) } else { identical(self, old self) }
 
   @splice(at, at, [token])
 }
 
 pub fn Prose.remove(edit self, at: Int) fails EditError {
   claim succeeds == (0 <= at < old @size())
-  claim if succeeds { @tokens() == (old self).tokens().without(at) }
+  claim if succeeds { @is_splice_of(old self, at, at + 1, []) } else { identical(self, old self) }
 
   if at >= @entries.size { fail :out_of_range }
   @splice(at, at + 1, [])
@@ -102,7 +99,13 @@ pub fn Prose.remove(edit self, at: Int) fails EditError {
 // Replacing a token with the same text doesn't count as an edit.
 pub fn Prose.replace(edit self, at: Int, token: Str) fails EditError {
   claim succeeds == (0 <= at < old @size() and is_token(token))
-  claim if succeeds { @tokens() == (old self).tokens().with_item_at(at, token) }
+  claim if succeeds {
+    @is_splice_of(old self, at, at + 1, [token])
+  } else {
+    identical(self, old self)
+  }
+
+  claim if (old self).get(at) == some(token) { identical(self, old self) }
 
   if at >= @entries.size { fail :out_of_range }
   @splice(at, at + 1, [token])
@@ -112,14 +115,25 @@ pub fn Prose.replace(edit self, at: Int, token: Str) fails EditError {
 // by comparing the two lists.
 pub fn Prose.set_tokens(edit self, tokens: [Text]) fails EditError {
   claim succeeds == every token in tokens { is_token(token) }
-  claim if succeeds { @tokens() == tokens } else { identical(self, old self) }
+  claim if succeeds {
+    @tokens() == tokens and identical(@original, old @original)
+  } else {
+    identical(self, old self)
+  }
 
   check_tokens(tokens)
   @entries = aligned(@entries, tokens)
 }
 
 // Joins the tokens into a text.
-pub fn Prose.join(self) -> Text { respace(@original, @entries).text() }
+pub fn Prose.join(self) -> Text {
+  claim any spaced: Spaced {
+    result == spelled(spaced.pieces) + spaced.tail.bytes
+      and is_respacing(spaced, @original, @entries)
+  }
+
+  respace(@original, @entries).text()
+}
 
 // Joins tokens that have no original text, so that all of their spacing is decided afresh.
 pub fn join(tokens: [Text]) -> Text fails EditError {
@@ -137,4 +151,15 @@ fn check_tokens(tokens: [Text]) fails EditError {
     if token.is_empty() { fail :empty_token }
     if token.chars.any(c => c.is_space()) { fail :whitespace_in_token(token) }
   }
+}
+
+// Whether `tokens` have taken the place of those from `start` to `end`, while all the others keep
+// their slots in the original, and so their spacing.
+spec fn Prose.is_splice_of(self, before: Prose, start: Int, end: Int, tokens: [Text]) -> Bool {
+  0 <= start <= end <= before.entries.size
+    and @entries.size == before.entries.size - (end - start) + tokens.size
+    and @tokens() == before.tokens()[..start] + tokens + before.tokens()[end..]
+    and @entries[..start] == before.entries[..start]
+    and @entries[start + tokens.size..] == before.entries[end..]
+    and identical(@original, before.original)
 }

@@ -19,6 +19,9 @@ pub table Cling | to_left: Bool | to_right: Bool {
 pub type Kind = word | opening | closing | quote | dash | symbol
 
 pub fn kind_of(token: Str) -> Kind {
+  claim if token is "(" | "[" | "\{" { result == :opening }
+  claim if token is ")" | "]" | "}" | "." | "," | ";" | ":" | "!" | "?" { result == :closing }
+
   if is_ending(token) { return :closing }
   if token.chars.any(is_word_char) { return :word }
 

@@ -1,13 +1,27 @@
 // Decides the whitespace between edited tokens.
 
-import ../text/spaced { Piece, Spaced, is_token, is_whitespace }
+import ../text/spaced { Piece, Spaced }
 import ./clings { clings_of }
 import ./entries { Entry, are_entries_of, kept_space }
 import ./line_breaks
 import ./marks { Cling, kind_of }
 
+// Whether `spaced` has exactly the entries' tokens, and its whitespace follows the rules.
+pub spec fn is_respacing(spaced: Spaced, original: Spaced, entries: [Entry]) -> Bool {
+  spaced.pieces.size == entries.size
+    and (every at, piece in spaced.pieces { piece.token == entries[at].token })
+    and (every at in 1..entries.size {
+      is_well_spaced(original.pieces, entries[at - 1], spaced.pieces[at].space, entries[at])
+    })
+    and if entries.size > 0 {
+      spaced.head() == original.head() and spaced.tail == original.tail
+    } else {
+      spaced.tail == original.head().bytes + original.tail.bytes
+    }
+}
+
 // What the rules ask of the whitespace between two tokens.
-pub spec fn is_well_spaced(original: [Piece], left: Entry, space: Str, right: Entry) -> Bool {
+spec fn is_well_spaced(original: [Piece], left: Entry, space: Str, right: Entry) -> Bool {
   if left.slot is some(slot)
       and right.slot == some(slot + 1)
       and slot + 1 < original.size
@@ -23,18 +37,7 @@ pub spec fn is_well_spaced(original: [Piece], left: Entry, space: Str, right: En
 
 pub fn respace(original: Spaced, entries: [Entry]) -> Spaced {
   proved require are_entries_of(entries, original.pieces)
-  claim result.pieces.size == entries.size
-  claim every at, piece in result.pieces { piece.token == entries[at].token }
-  claim every at in 1..entries.size {
-    is_well_spaced(original.pieces, entries[at - 1], result.pieces[at].space, entries[at])
-  }
-
-  // The whitespace at the two ends of the text stays.
-  claim if entries.size > 0 {
-    result.head() == original.head() and result.tail == original.tail
-  }
-
-  claim if entries.size == 0 { result.tail == original.head().bytes + original.tail.bytes }
+  claim is_respacing(result, original, entries)
 
   clings = clings_of(original.pieces, entries)
   places = line_breaks.places(original.pieces, entries, clings)
