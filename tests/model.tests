@@ -1,0 +1,126 @@
+// Checks the rules on generated prose and edits, from the outside, against a plain list.
+import unicode
+import wordsplit
+
+// Texts are built from these, run together, so that the rules for splitting collide.
+const fragments = list_of(" | | |  |\n|\n\n|\t|\u{a0}|cats|Dr|I|é|3|50|n't|'s|http://|www.")
+  + list_of(".|,|!|:|(|)|[|\"|'|“|’|-|—|/|*|$|%|@|#|\u{301}|\u{200d}|😀")
+
+const words: List<Text> = ["cats", "Dr.", "é", "3.5"]
+const opening: List<Text> = ["(", "[", "¿"]
+const closing: List<Text> = [")", ".", ",", "!", "n't", "'s"]
+const others: List<Text> = ["\"", "'", "“", "’", "—", "*", "$", "..."]
+const new_tokens = words + opening + closing + others
+
+type Step = insert(u8, u8) | remove(u8) | replace(u8, u8) | splice(u8, u8, List<u8>)
+
+// `origin` is the token's position in the original text, until it's edited.
+data Modeled { token: Text, origin: Int? }
+
+fn list_of(items: Str) -> List<Text> { items.split('|').map(item => copy item) }
+fn pick(choices: [Text], number: u8) -> Text { choices[Int(number) % choices.size] }
+fn prose_of(numbers: [u8]) -> Text { numbers.map(number => pick(fragments, number)).join("") }
+
+// Returns the whitespace before each token and after the last, and expects nothing else in `text`.
+fn gaps_of(text: Str, tokens: [Text]) -> List<Text> {
+  var gaps = List<Text>(), rest = text
+  for token in tokens {
+    expect not token.is_empty() and not token.chars.any(c => c.is_space())
+    (gap, after) = unicode.split_prefix_where(rest, c => c.is_space())
+    expect after.starts_with(token)
+    gaps.push(gap)
+    rest = after[token.size..]
+  }
+
+  expect unicode.trim(rest).is_empty()
+  gaps.push(rest)
+  gaps
+}
+
+fn take_step(edit prose: wordsplit.Prose, edit model: List<Modeled>, step: Step) {
+  match step {
+    :insert(position, what) => {
+      at = Int(position) % (model.size + 1)
+      prose.insert(at, pick(new_tokens, what))
+      model.insert(at, Modeled { token: pick(new_tokens, what), origin: none })
+    }
+    :remove(position) => if not model.is_empty() {
+      at = Int(position) % model.size
+      prose.remove(at)
+      _ = model.remove(at)
+    }
+    :replace(position, what) => if not model.is_empty() {
+      at = Int(position) % model.size
+      prose.replace(at, pick(new_tokens, what))
+      model[at] = Modeled { token: pick(new_tokens, what), origin: none }
+    }
+    :splice(position, count, what) => {
+      start = Int(position) % (model.size + 1)
+      end = min(start + Int(count) % 4, model.size)
+      tokens = what.first_items(4).map(number => pick(new_tokens, number))
+      prose.splice(start, end, tokens)
+      model.replace_range(start, end, tokens.map(token => Modeled { token, origin: none }))
+    }
+  }
+}
+
+test "edits follow the rules" (numbers: List<u8>, steps: List<Step>) {
+  text = prose_of(numbers)
+  var prose = wordsplit.split(text), model = List<Modeled>()
+  expect prose.join() == text
+  original_tokens = prose.tokens()
+  original_gaps = gaps_of(text, original_tokens)
+  for origin, token in original_tokens { model.push(Modeled { token, origin }) }
+
+  for step in steps {
+    take_step(edit prose, edit model, step)
+    expect prose.tokens() == model.map(modeled => modeled.token)
+    joined = prose.join()
+    gaps = gaps_of(joined, prose.tokens())
+    expect joined.count("\n") <= text.count("\n")
+
+    for at in 1..model.size {
+      (left, right) = (model[at - 1], model[at])
+      if left.origin is some(origin) and right.origin == origin + 1 {
+        expect gaps[at] == original_gaps[origin + 1]
+      } else if not was_pair(original_tokens, left.token, right.token) {
+        if opening.has(left.token) or closing.has(right.token) { expect gaps[at] == "" }
+        if words.has(left.token) and words.has(right.token) { expect gaps[at] != "" }
+      }
+    }
+  }
+}
+
+// An edit may put back a pair of the original's, and that pair then has its old spacing.
+fn was_pair(tokens: [Text], left: Str, right: Str) -> Bool {
+  for at in 1..tokens.size {
+    if tokens[at - 1] == left and tokens[at] == right { return true }
+  }
+
+  false
+}
+
+test "a whole new list is written out, with no new lines" (numbers: List<u8>, edited: List<u8>) {
+  text = prose_of(numbers)
+  tokens = wordsplit.split(prose_of(edited)).tokens()
+  var prose = wordsplit.split(text)
+  prose.set_tokens(tokens)
+  expect gaps_of(prose.join(), tokens).sum(gap => gap.count("\n")) <= text.count("\n")
+}
+
+test "editing only words never merges two paragraphs" (sizes: List<u8>, steps: List<(u8, u8)>) {
+  text = sizes.map(size => "old ".repeat(Int(size) % 4) + "end.").join("\n\n")
+  var prose = wordsplit.split(text)
+  for (position, what) in steps {
+    at = Int(position) % (prose.size() + 1)
+    if prose.get(at) == "old" and what % 2 == 0 {
+      prose.remove(at)
+    } else if prose.get(at) == "end" and what % 2 == 0 {
+      prose.replace(at, "stop")
+    } else {
+      prose.insert(at, pick(words, what / 2))
+    }
+  }
+
+  expect prose.join().count(".\n\n") == max(sizes.size - 1, 0)
+}
