@@ -1,0 +1,54 @@
+// Runs large texts through the package, both ordinary prose and the shapes that would make a
+// careless look-ahead take quadratic time.
+import unicode
+import wordsplit
+
+const size = 2_000_000
+const time_limit = 60s
+
+const shapes: List<Text> = [
+  "\"I can't,\" said Dr. Lee (who'd paid $3.50). Write to ann@example.com—or don't!\n\n",
+  "a",
+  "a+",
+  "a.Bc",
+  "a.",
+  "a@",
+  "a's",
+  "'a",
+  "\"",
+  "(",
+  ". ",
+  "-",
+  "\n",
+  "\u{301}",
+  "🇫",
+  "www.a)",
+  "http://(",
+]
+
+data Failed { shape: Text, check: Text }
+
+fn check(shape: Str) {
+  started = Clock.monotonic()
+  text = shape.repeat(size / shape.size)
+  var prose = wordsplit.split(text)
+  if prose.join() != text { fail Failed { shape, check: "unedited" } }
+
+  tokens = prose.tokens().map(token => unicode.upper(token))
+  prose.set_tokens(tokens)
+  if prose.tokens() != tokens { fail Failed { shape, check: "set_tokens" } }
+  if without_spaces(prose.join()) != tokens.join("") { fail Failed { shape, check: "edited" } }
+  if without_spaces(wordsplit.join(tokens)) != tokens.join("") {
+    fail Failed { shape, check: "afresh" }
+  }
+
+  time = Clock.monotonic() - started
+  Console.print("{time} for {tokens.size} tokens of {shape.trim()}")
+  if time > time_limit { fail Failed { shape, check: "time" } }
+}
+
+fn without_spaces(text: Str) -> Text { unicode.words(text).join("") }
+
+fn main() {
+  for shape in shapes { check(shape) }
+}
