@@ -1,9 +1,10 @@
 // Finds the edits that turned one list of tokens into another.
 
 import diff
+import unicode
 import ./entries { Entry, in_place_of }
 
-// Returns entries for `tokens`. Those that `entries` has too keep their slots, and each stretch
+// Returns entries for `tokens`. Those that match an entry keep its slot, and each stretch
 // that differs counts as a replacement.
 pub fn aligned(entries: [Entry], tokens: [Text]) -> List<Entry> {
   claim result.size == tokens.size
@@ -28,12 +29,15 @@ pub fn aligned(entries: [Entry], tokens: [Text]) -> List<Entry> {
   aligned
 }
 
+// Case is ignored, or a change of case could match a word with a neighbor on another line.
 // Straight quotation marks are told apart by whether they're odd or even, or a new closing mark
 // could be matched with an old opening one, and be spaced as that was.
 fn keys(tokens: [Text]) -> List<(Text, Bool)> {
   var keys = List<(Text, Bool)>(), in_double = false, in_single = false
   for token in tokens {
-    keys.push((token, (token == "\"" and in_double) or (token == "'" and in_single)))
+    keys.push(
+      (unicode.fold_simple(token), (token == "\"" and in_double) or (token == "'" and in_single))
+    )
     if token == "\"" { in_double = not in_double }
     if token == "'" { in_single = not in_single }
   }

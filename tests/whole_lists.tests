@@ -53,3 +53,10 @@ test "ordinary prose survives losing all of its spacing" {
 
   expect wordsplit.join(wordsplit.split(text).tokens()) == text
 }
+
+test "a change of case doesn't move words to another line" {
+  expect rewritten("Using a trait\n\nA trait is", "USING A TRAIT A TRAIT IS")
+    == "USING A TRAIT\n\nA TRAIT IS"
+  expect rewritten("Using a trait\n\nA trait is", "ON USING A TRAIT A TRAIT IS")
+    == "ON USING A TRAIT\n\nA TRAIT IS"
+}
