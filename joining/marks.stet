@@ -31,6 +31,7 @@ pub fn kind_of(token: Str) -> Kind {
     '.' | ',' | ';' | ':' | '!' | '?' | '‽' => :closing
     '。' | '、' | '，' | '；' | '：' | '！' | '？' | '،' | '؛' | '؟' | '।' => :closing
     '¿' | '¡' => :opening
+    '`' if token.size > 1 => :symbol  // A fence around code has a line to itself.
     '"' | '\'' | '`' => :quote
     '/' | '\\' => :dash
     else => match unicode.category(mark) {

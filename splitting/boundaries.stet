@@ -42,7 +42,7 @@ fn starts_by_glyph(glyphs: Glyphs) -> List<Bool> {
 // A mark is one glyph, unless it's written by repeating one, as "..." and "--" are.
 fn mark_end(glyphs: Glyphs, start: Size) -> Int {
   mark = glyphs.at(start)
-  if mark is '.' | '-' | '*' | '_' | '=' | '+' | '#' | '~' {
+  if mark is '.' | '-' | '*' | '_' | '=' | '+' | '#' | '~' | '`' {
     glyphs.skip(start, c => c == mark)
   } else {
     start + 1

@@ -6,7 +6,7 @@ import ./glyphs { Glyphs }
 
 // Returns the end of the word or the number at `start`, if there is one.
 pub fn word_end(glyphs: Glyphs, start: Size) -> Size? {
-  var end = if is_word_char(glyphs.at(start)) { start } else { try first_digit(glyphs, start) }
+  var end = try skip_leading_marks(glyphs, start)
   while end < glyphs.chars.size and (is_word_char(glyphs.at(end)) or is_inner_mark(glyphs, end)) {
     end += 1
   }
@@ -14,8 +14,14 @@ pub fn word_end(glyphs: Glyphs, start: Size) -> Size? {
   end
 }
 
-// Skips a sign and a decimal point that belong to a number, as in -5, .5 and -.5.
-fn first_digit(glyphs: Glyphs, start: Size) -> Size? {
+// Finds a word's first letter or digit, past the marks that belong to it in -5, .5, -.5 and .NET.
+fn skip_leading_marks(glyphs: Glyphs, start: Size) -> Size? {
+  if is_word_char(glyphs.at(start)) { return start }
+  is_dot_name = glyphs.at(start - 1).is_space()
+    and glyphs.at(start) == '.'
+    and is_word_char(glyphs.at(start + 1))
+  if is_dot_name { return start + 1 }
+
   var at = start
   if glyphs.at(at) is '-' | '+' | '−' { at += 1 }
   if glyphs.at(at) == '.' { at += 1 }

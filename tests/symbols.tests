@@ -52,3 +52,8 @@ test "a dash or a symbol doesn't pull two lines together" {
   expect removed("a\nb😀 c", 1) == "a\n😀 c"
   expect replaced("- one\n- two", 1, "six") == "- six\n- two"
 }
+
+test "marks that look like closing ones in technical prose don't cling" {
+  expect replaced("use .NET now", 0, "try") == "try .NET now"
+  expect replaced("Run:\n```\nmake\n```\n", 3, "test") == "Run:\n```\ntest\n```\n"
+}
