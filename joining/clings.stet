@@ -3,8 +3,8 @@
 import unicode
 import ../text/spaced { Piece }
 import ./entries { Entry }
-import ./habits { habits_of, inherited_habit }
-import ./marks { Cling, first_char, kind_of }
+import ./habits { Habit, habits_of, inherited_habit }
+import ./marks { Cling, Kind, first_char, kind_of }
 import ./quotes { quote_clings }
 
 pub fn clings_of(original: [Piece], entries: [Entry]) -> List<Cling> {
@@ -12,8 +12,8 @@ pub fn clings_of(original: [Piece], entries: [Entry]) -> List<Cling> {
   claim every at, entry in entries {
     match kind_of(entry.token) {
       :word => result[at] == :neither
-      :opening => result[at] == :right
-      :closing => result[at] == :left
+      :opening => result[at].pulls_right
+      :closing => result[at].pulls_left
       else => true
     }
   }
@@ -23,7 +23,11 @@ pub fn clings_of(original: [Piece], entries: [Entry]) -> List<Cling> {
   quotes = quote_clings(entries, kinds, habits)
   List.filled_by(entries.size, at => match kinds[at] {
     :word => Cling.neither
-    :opening => :right
+    :opening => if follows_its_word(habits, entries, kinds, at) {
+      :right_touching_left
+    } else {
+      :right
+    }
     :closing => :left
     :quote => quotes[at]
     :dash | :symbol => if inherited_habit(habits, entries, at, kinds[at]) is some(habit) {
@@ -32,6 +36,18 @@ pub fn clings_of(original: [Piece], entries: [Entry]) -> List<Cling> {
       usual_cling(entries, at)
     }
   })
+}
+
+// Whether a bracket was written against a word, as in "author(s)", and that word or its replacement
+// is still before it.
+fn follows_its_word(habits: [Habit], entries: [Entry], kinds: [Kind], at: Size) -> Bool {
+  require at < entries.size and kinds.size == entries.size
+
+  habit = inherited_habit(habits, entries, at, :opening) else return false
+  habit.leans_left
+    and at > 0
+    and kinds[at - 1] == :word
+    and entries[at - 1].slot.map(slot => slot + 1) == entries[at].slot
 }
 
 // How a dash or a symbol is spaced when the original doesn't say.

@@ -15,13 +15,13 @@ pub fn places(original: [Piece], entries: [Entry], clings: [Cling]) -> List<Size
 
   // A line break moves past a mark that has to cling across it, but never into unedited text.
   for at in 1..entries.size {
-    if clings[at] == :left and kept_space(original, entries[at - 1], entries[at]) is none {
+    if clings[at].pulls_left and kept_space(original, entries[at - 1], entries[at]) is none {
       places[at] = places[at - 1]
     }
   }
 
   for at in reverse 1..entries.size {
-    if clings[at - 1] == :right and kept_space(original, entries[at - 1], entries[at]) is none {
+    if clings[at - 1].pulls_right and kept_space(original, entries[at - 1], entries[at]) is none {
       places[at - 1] = places[at]
     }
   }

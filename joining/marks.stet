@@ -6,13 +6,14 @@ import ../text/endings { endings }
 
 // The sides on which a token has no space. One that clings pulls its neighbor onto its line, while
 // one that only touches leaves a line break where it is.
-pub table Cling | to_left: Bool | to_right: Bool {
-  neither       | false         | false
-  left          | true          | false
-  right         | false         | true
-  touches_left  | true          | false
-  touches_right | false         | true
-  touches_both  | true          | true
+pub table Cling       | to_left: Bool | to_right: Bool | pulls_left: Bool | pulls_right: Bool {
+  neither             | false         | false          | false            | false
+  left                | true          | false          | true             | false
+  right               | false         | true           | false            | true
+  right_touching_left | true          | true           | false            | true
+  touches_left        | true          | false          | false            | false
+  touches_right       | false         | true           | false            | false
+  touches_both        | true          | true           | false            | false
 }
 
 // The endings of contractions count as closing marks, and slashes as dashes.

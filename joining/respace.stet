@@ -58,6 +58,6 @@ pub fn respace(original: Spaced, entries: [Entry]) -> Spaced {
 }
 
 fn fresh_space(left: Cling, line_break: Str?, right: Cling) -> Str {
-  if left == :right or right == :left { return "" }
+  if left.pulls_right or right.pulls_left { return "" }
   line_break else if left.to_right or right.to_left { "" } else { " " }
 }

@@ -58,3 +58,11 @@ test "a refused edit changes nothing" {
   expect prose.join() == "a  b" and prose.size() == 2
   expect prose.get(1) == "b" and prose.get(outside) is none
 }
+
+test "a bracket that was written against a word stays against its replacement" {
+  expect replaced("the author(s)", 1, "writer") == "the writer(s)"
+  expect replaced("the author (s)", 1, "writer") == "the writer (s)"
+  expect replaced("the author(s)", 2, "[") == "the author[s)"
+  expect removed("the author(s)", 1) == "the (s)"
+  expect inserted("the author(s)", 2, "list") == "the author list (s)"
+}
