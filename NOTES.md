@@ -14,3 +14,24 @@
 5. The text that I get back has my tokens, in order, with nothing but whitespace added.
 6. An edit changes only the tokens that I named, and one that's refused changes nothing.
 7. Decimals, abbreviations and addresses stay whole.
+
+## Other rules
+Splitting:
+- Whitespace is Unicode's, so a no-break space separates tokens too.
+- The endings n't, 's, 'm, 'd, 'll, 're and 've are split off, in any case and with either apostrophe. Other words keep theirs: o'clock, 'tis, 'em, '90s.
+- Hyphenated words, names such as AT&T, notes.txt and .NET, and numbers such as -5, 1,000.50, 10:30 and 1/2 are single tokens. Currency signs and % are split off.
+- An abbreviation is a listed word (splitting/abbreviations.stet), dotted letters such as U.S., or an initial other than I before a capital. It keeps its period even at the end of a sentence, so "plan B. Then" has no token for that period.
+- @names and #tags stay whole, as addresses do. Punctuation at the end of a link isn't part of it, and nor is a bracket that it didn't open.
+- Each mark is a token, but a run such as ..., -- or ** is one. An emoji or an accented letter is never cut.
+
+Joining:
+- A token that's replaced by the text that it had counts as unedited. One that's removed and inserted again is an edit.
+- A token that the user gives is never split or changed. With a letter or a digit in it, it's a word, unless it's one of the endings above, which cling to the left.
+- A fresh space is one plain space, even where the original had a tab or two spaces.
+- A dash, a symbol or a quotation mark faces the way that it did in the original, and so does one of its kind that replaces it. A bracket that touched a word, as in author(s), touches that word's replacement.
+- A new —, -- or / touches both neighbors, a new ellipsis or % touches the left one, and a new currency sign or # touches its number. Most other new symbols, and a lone -, get spaces.
+- New curly quotation marks go by their shape. New straight ones take turns to open and close, and a spare ' after an s is a possessive.
+- Tokens that replace others stay on their line. Where removed tokens had several line breaks around them, the widest is kept, unless that's at an end of the text.
+- Tokens that are inserted at a line break start the next line, unless the first of them clings to the left. To add words to the end of a line, splice them in with its last token.
+- A line break that a mark clings across moves to the mark's other side. It's dropped if the spacing there is unedited.
+- `set_tokens` matches tokens without regard to case. It sees a move as a removal and an insertion, so moved text loses its own spacing and line breaks.
