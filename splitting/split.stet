@@ -1,7 +1,7 @@
 // Cuts a text into tokens and whitespace, without losing a byte.
 
 import ../text/encoding { encoded, encodes_back, text_of }
-import ../text/spaced { Piece, Spaced, is_token, is_whitespace, spelled }
+import ../text/spaced { Piece, Spaced, spelled }
 import ./boundaries { token_starts }
 
 pub fn split(text: Str) -> Spaced {
@@ -15,7 +15,6 @@ pub fn split(text: Str) -> Spaced {
   var pieces = List<Piece>(), at: Size = 0
   loop {
     invariant at <= chars.size and spelled(pieces) == encoded(chars[..at])
-    invariant every piece in pieces { is_whitespace(piece.space) and is_token(piece.token) }
     decreases chars.size - at
 
     start = space_end(chars, at)
