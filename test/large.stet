@@ -47,8 +47,28 @@ fn check(shape: Str) {
   if time > time_limit { fail Failed { shape, check: "time" } }
 }
 
+// Mends each inch mark and the last word of a text, with a long dialogue between them.
+fn check_dialogue(inch_marks: Size) {
+  shape = "a dialogue after {inch_marks} inch marks"
+  started = Clock.monotonic()
+  dialogue = "\"Yes.\"\n\n\"No.\"\n\n".repeat(20_000)
+  var prose = wordsplit.split("It is 12\" wide.\n".repeat(inch_marks) + dialogue + "The end.")
+  var tokens = prose.tokens()
+  for line in 0..inch_marks { tokens[6 * line + 3] = "inches" }
+  tokens[tokens.size - 2] = "close"
+  prose.set_tokens(tokens)
+  if prose.join() != "It is 12 inches wide.\n".repeat(inch_marks) + dialogue + "The close." {
+    fail Failed { shape, check: "edited" }
+  }
+
+  time = Clock.monotonic() - started
+  Console.print("{time} for {shape}")
+  if time > 10s { fail Failed { shape, check: "time" } }
+}
+
 fn without_spaces(text: Str) -> Text { unicode.words(text).join("") }
 
 fn main() {
   for shape in shapes { check(shape) }
+  for inch_marks in [1, 5_001] { check_dialogue(inch_marks) }
 }

@@ -60,3 +60,39 @@ test "a change of case doesn't move words to another line" {
   expect rewritten("Using a trait\n\nA trait is", "ON USING A TRAIT A TRAIT IS")
     == "ON USING A TRAIT\n\nA TRAIT IS"
 }
+
+// Makes splices in a text's list of tokens, and hands the whole list back once. Their positions are
+// in order, and refer to the unedited list.
+fn handed_back(text: Str, splices: [(Size, Size, Str)]) -> Text {
+  var prose = wordsplit.split(text), tokens = prose.tokens()
+  for (start, end, added) in reverse splices { tokens.replace_range(start, end, list_of(added)) }
+  prose.set_tokens(tokens)
+  prose.join()
+}
+
+test "replacing a straight mark leaves the later quotations alone" {
+  dialogue = "\n\n\"Is it really so wide?\"\n\n\"Yes, I measured it.\"\n"
+  expect handed_back("It is 12\" wide.{dialogue}", [(3, 4, "inches")])
+    == "It is 12 inches wide.{dialogue}"
+  expect handed_back("The dogs' bowls.\n\n'Yes.'\n\n'No.'\n", [(1, 3, "dog 's")])
+    == "The dog's bowls.\n\n'Yes.'\n\n'No.'\n"
+}
+
+test "supplying a missing mark leaves the later quotations alone" {
+  expect handed_back("\"Wait, she said.\n\"Why?\"\n\"Look.\"\n\"Oh!\"", [(3, 3, "\"")])
+    == "\"Wait,\" she said.\n\"Why?\"\n\"Look.\"\n\"Oh!\""
+}
+
+test "dropping a stray mark leaves the later quotations alone" {
+  expect handed_back(`Pick" one of "a", "b" or "c".`, [(1, 2, "")])
+    == `Pick one of "a", "b" or "c".`
+}
+
+test "the quotations between two edits are left alone" {
+  dialogue = "\n\"Yes.\"\n\"No.\"\n\"Why?\"\n"
+  two_marks = "It is 12\" wide.{dialogue}It is 9\" tall."
+  expect handed_back(two_marks, [(3, 4, "inches"), (21, 22, "inches")])
+    == "It is 12 inches wide.{dialogue}It is 9 inches tall."
+  expect handed_back("It is 12\" wide.{dialogue}The end.", [(3, 4, "inches"), (19, 20, "close")])
+    == "It is 12 inches wide.{dialogue}The close."
+}
