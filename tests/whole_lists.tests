@@ -96,3 +96,50 @@ test "the quotations between two edits are left alone" {
   expect handed_back("It is 12\" wide.{dialogue}The end.", [(3, 4, "inches"), (19, 20, "close")])
     == "It is 12 inches wide.{dialogue}The close."
 }
+
+// Expects a whole list to give what its splices give by position, with or without edits to the
+// paragraphs around the text.
+fn expect_as_by_position(text: Str, splices: [(Size, Size, Str)]) {
+  opening = "It is 12\" \"wide\".\n\n"
+  offset = wordsplit.split(opening).size()
+  var by_list = wordsplit.split("{opening}{text}\n\nThe end"), by_position = copy by_list
+  if each(false, true) { by_position.replace(by_position.size() - 1, "close") }
+  for (start, end, added) in reverse splices {
+    by_position.splice(offset + start, offset + end, list_of(added))
+  }
+
+  if each(false, true) { by_position.replace(3, "inches") }
+  by_list.set_tokens(by_position.tokens())
+  expect by_list.join() == by_position.join()
+}
+
+test "of equal neighbors, the last is the one that was dropped or added" {
+  expect handed_back("in the\nthe  end", [(1, 2, "")]) == "in the\nend"
+  expect_as_by_position("a  b\tb  c", [(2, 3, "")])
+  expect_as_by_position("a  b  c", [(2, 2, "b")])
+  expect_as_by_position("a  b\tc  b  c  d", [(3, 5, "")])
+  expect_as_by_position("\"Yes.\"\n\"Why?", [(4, 5, "")])
+  expect_as_by_position("\"Yes.\"\nWhy?\"", [(4, 4, "\"")])
+}
+
+test "neighbors that differ in case aren't equal" {
+  at = each(1, 2)
+  expect_as_by_position("so  The\tthe  cat", [(at, at + 1, "")])
+}
+
+test "a mark that's replaced isn't taken for its equal neighbor" {
+  at = each(3, 4)
+  expect_as_by_position("\"Yes.\"\n\"Why?\"", [(at, at + 1, "*")])
+}
+
+test "a stretch that's left alone isn't matched with its like in a removed one" {
+  expect_as_by_position("A 9\" nail fell!\n\"Why?\"", [(0, 6, "")])
+  expect_as_by_position("I saw a cat!\na  cat  ran", [(0, 5, each("", "So"))])
+}
+
+test "a pair of marks is dropped or added between other quotations" {
+  mark = each("\"", "'")
+  (first, last) = ("{mark}Yes.{mark}\n", "\n{mark}Oh!{mark}")
+  expect_as_by_position("{first}{mark}Why?{mark}{last}", [(4, 5, ""), (7, 8, "")])
+  expect_as_by_position("{first}Why?{last}", [(4, 4, mark), (6, 6, mark)])
+}

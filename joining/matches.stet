@@ -1,0 +1,126 @@
+// Works out which tokens of an old list were kept in a new one.
+//
+// A diff finds how many can be kept. Where a token has its like nearby, the diff may pick either,
+// so its matches are then moved to where they leave the simplest edits.
+
+import diff
+import unicode
+
+// A token's position in the old list and in the new one.
+pub data Match { before: Int, after: Int }
+
+data Lists { before: [Text], after: [Text] }
+
+// Returns the matches in the order of both lists.
+pub fn matches_of(before: [Text], after: [Text]) -> List<Match> {
+  // The lists' edges count as matches for now, so that each real one has two neighbors.
+  var matches: List<Match> = [Match { before: -1, after: -1 }]
+  for change in diff.items(before.map(key), after.map(key)) {
+    if change is :same(old_at, new_at) { matches.push(Match { before: old_at, after: new_at }) }
+  }
+
+  matches.push(Match { before: before.size, after: after.size })
+  lists = Lists { before, after }
+  line_up(edit matches, lists)
+  for mark in ["\"", "'"] { keep_pairs(edit matches, lists, mark) }
+  matches[1..matches.size - 1]
+}
+
+// Case is ignored, or a change of case could match a word with a neighbor on another line.
+fn key(token: Text) -> Text { unicode.fold_simple(token) }
+
+// Two matches are in line if the lists have equally many tokens between them, so that those can
+// replace each other one for one.
+fn are_in_line(a: Match, b: Match) -> Bool { b.before - a.before == b.after - a.after }
+
+// Moves each match into line with a neighbor, where the tokens allow it. That joins up a stretch
+// that the diff scattered, and makes one replacement of a removal and an insertion. The forward
+// pass comes last, so that of equal neighbors, the first is the one that's kept.
+fn line_up(edit matches: [Match], lists: Lists) {
+  for at in reverse 1..matches.size - 1 {
+    (current, next) = (matches[at], matches[at + 1])
+    distance = min(next.before - current.before, next.after - current.after)
+    moved = Match { before: next.before - distance, after: next.after - distance }
+    if lists.allow_move(current, moved) { matches[at] = moved }
+  }
+
+  for at in 1..matches.size - 1 {
+    (previous, current) = (matches[at - 1], matches[at])
+    distance = min(current.before - previous.before, current.after - previous.after)
+    moved = Match { before: previous.before + distance, after: previous.after + distance }
+    would_scatter = distance > 1 and are_in_line(current, matches[at + 1])
+    if not would_scatter and lists.allow_move(current, moved) { matches[at] = moved }
+  }
+}
+
+// Whether `moved` is another match, whose tokens are at least as alike as those of `current`.
+fn Lists.allow_move(self, current: Match, moved: Match) -> Bool {
+  if moved == current { return false }
+  (before, after) = (@before[moved.before], @after[moved.after])
+  if @before[current.before] == @after[current.after] {
+    before == after
+  } else {
+    key(before) == key(after)
+  }
+}
+
+// If a pair of straight quotation marks is added or dropped beside another quotation, a mark of the
+// pair may have been matched in place of that one's, and would face the wrong way. Such a match is
+// the odd one out between the kept marks on either side. Counting from the start of the text isn't
+// enough to tell, since one edited inch mark shifts all the marks after it.
+fn keep_pairs(edit matches: [Match], lists: Lists, mark: Str) {
+  parity = Parity { before: odd_counts(lists.before, mark), after: odd_counts(lists.after, mark) }
+  var kept_marks = List<Size>(), was_shifted = false
+  for at in 1..matches.size - 1 {
+    if lists.before[matches[at].before] == mark { kept_marks.push(at) }
+  }
+
+  for index, at in kept_marks {
+    next = matches[kept_marks.get(index + 1) else (matches.size - 1)]
+    if parity.is_shifted(matches[at]) != was_shifted
+        and parity.is_shifted(next) == was_shifted
+        and lists.alternative(matches[at - 1], matches[at], matches[at + 1]) is some(other) {
+      matches[at] = other
+    }
+
+    was_shifted = parity.is_shifted(matches[at])
+  }
+}
+
+// For each position in each list, up to its end, whether an odd number of marks come before it.
+data Parity { before: List<Bool>, after: List<Bool> }
+
+// Whether an odd number of marks were added or dropped before a match.
+fn Parity.is_shifted(self, kept: Match) -> Bool { @before[kept.before] != @after[kept.after] }
+
+fn odd_counts(tokens: [Text], mark: Str) -> List<Bool> {
+  var is_odd = List.filled(tokens.size + 1, false)
+  for at, token in tokens { is_odd[at + 1] = is_odd[at] != (token == mark) }
+  is_odd
+}
+
+// Returns `current` with one of its tokens swapped for the nearest equal one that's unmatched, if
+// that takes no more edits.
+fn Lists.alternative(self, previous: Match, current: Match, next: Match) -> Match? {
+  in_before = nearest_equals(@before, previous.before, current.before, next.before)
+  in_after = nearest_equals(@after, previous.after, current.after, next.after)
+  choices = in_before.map(before => Match { ..current, before })
+    + in_after.map(after => Match { ..current, after })
+  most = edits_around(previous, current, next)
+  choices.first_where(choice => edits_around(previous, choice, next) <= most)
+}
+
+// Finds the nearest token on each side of `at` that equals it, strictly between `low` and `high`.
+fn nearest_equals(tokens: [Text], low: Int, at: Int, high: Int) -> List<Int> {
+  var found = List<Int>()
+  if tokens[low + 1..at].find_last(tokens[at]) is some(offset) { found.push(low + 1 + offset) }
+  if tokens[at + 1..high].find(tokens[at]) is some(offset) { found.push(at + 1 + offset) }
+  found
+}
+
+// How many tokens are inserted, removed or replaced between a match and its two neighbors.
+fn edits_around(previous: Match, kept: Match, next: Match) -> Int {
+  edits_between(previous, kept) + edits_between(kept, next)
+}
+
+fn edits_between(a: Match, b: Match) -> Int { max(b.before - a.before, b.after - a.after) - 1 }
