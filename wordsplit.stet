@@ -9,7 +9,7 @@ pub module
 
 must only panic explicitly
 
-import ./joining/align { aligned }
+import ./joining/align { Change, aligned, single_change }
 import ./joining/entries { Entry, are_entries_of, in_place_of }
 import ./joining/respace { is_respacing, respace }
 import ./splitting/split as splitting
@@ -112,7 +112,7 @@ pub fn Prose.replace(edit self, at: Int, token: Str) fails EditError {
 }
 
 // Takes a whole new list of tokens, such as what a tool made of `tokens()`, and works out the edits
-// by comparing the two lists.
+// by comparing the two lists. Of equal neighbors, the last counts as the one added or dropped.
 pub fn Prose.set_tokens(edit self, tokens: [Text]) fails EditError {
   claim succeeds == every token in tokens { is_token(token) }
   claim if succeeds {
@@ -122,7 +122,11 @@ pub fn Prose.set_tokens(edit self, tokens: [Text]) fails EditError {
   }
 
   check_tokens(tokens)
-  @entries = aligned(@entries, tokens)
+  if single_change(@tokens(), tokens) is some(Change { start, removed, added }) {
+    @splice(start, start + removed, tokens[start..start + added])
+  } else {
+    @entries = aligned(@entries, tokens)
+  }
 }
 
 // Joins the tokens into a text.

@@ -3,6 +3,24 @@
 import ./entries { Entry, in_place_of }
 import ./matches { matches_of }
 
+// From `start` on, `removed` old tokens give way to `added` new ones.
+pub data Change { start: Size, removed: Size, added: Size }
+
+// Returns the change that makes one list from another, if all it takes is to replace one token, or
+// to insert or remove one run of them. It starts where the lists first differ.
+pub fn single_change(before: [Text], after: [Text]) -> Change? {
+  claim if result is some(Change { start, removed, added }) {
+    after == before[..start] + after[start..start + added] + before[start + removed..]
+  }
+
+  start = before.common_prefix(after).size
+  replaced = if before.size == after.size and start < before.size { 1 } else { 0 }
+  removed = max(before.size - after.size, replaced)
+  added = max(after.size - before.size, replaced)
+  if before[start + removed..] != after[start + added..] { return none }
+  Change { start, removed, added }
+}
+
 // Returns entries for `tokens`. Those that match an entry keep its slot, and each stretch
 // that differs counts as a replacement.
 pub fn aligned(entries: [Entry], tokens: [Text]) -> List<Entry> {
