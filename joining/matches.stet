@@ -6,10 +6,25 @@
 import diff
 import unicode
 
+// A position in a list, or just outside it.
+pub type Position = Int where -1 <= it <= 1 << 56
+
 // A token's position in the old list and in the new one.
-pub data Match { before: Int, after: Int }
+pub data Match { before: Position, after: Position }
 
 data Lists { before: [Text], after: [Text] }
+
+fn precedes(a: Match, b: Match) -> Bool { a.before < b.before and a.after < b.after }
+
+// Whether the matches go through both lists in order.
+fn Lists.are_in_order(self, matches: [Match]) -> Bool {
+  matches.all(kept => kept.before <= @before.size and kept.after <= @after.size)
+    and every at in 1..matches.size { precedes(matches[at - 1], matches[at]) }
+}
+
+spec fn Lists.has(self, kept: Match) -> Bool {
+  0 <= kept.before < @before.size and 0 <= kept.after < @after.size
+}
 
 // Returns the matches in the order of both lists.
 pub fn matches_of(before: [Text], after: [Text]) -> List<Match> {
@@ -21,8 +36,10 @@ pub fn matches_of(before: [Text], after: [Text]) -> List<Match> {
 
   matches.push(Match { before: before.size, after: after.size })
   lists = Lists { before, after }
+  if not lists.are_in_order(matches) { panic("a diff goes through both lists in order") }
   line_up(edit matches, lists)
-  for mark in ["\"", "'"] { keep_pairs(edit matches, lists, mark) }
+  keep_pairs(edit matches, lists, "\"")
+  keep_pairs(edit matches, lists, "'")
   matches[1..matches.size - 1]
 }
 
@@ -37,7 +54,12 @@ fn are_in_line(a: Match, b: Match) -> Bool { b.before - a.before == b.after - a.
 // that the diff scattered, and makes one replacement of a removal and an insertion. The forward
 // pass comes last, so that of equal neighbors, the first is the one that's kept.
 fn line_up(edit matches: [Match], lists: Lists) {
+  proved require lists.are_in_order(matches)
+  claim lists.are_in_order(matches)
+
   for at in reverse 1..matches.size - 1 {
+    invariant lists.are_in_order(matches)
+
     (current, next) = (matches[at], matches[at + 1])
     distance = min(next.before - current.before, next.after - current.after)
     moved = Match { before: next.before - distance, after: next.after - distance }
@@ -45,6 +67,8 @@ fn line_up(edit matches: [Match], lists: Lists) {
   }
 
   for at in 1..matches.size - 1 {
+    invariant lists.are_in_order(matches)
+
     (previous, current) = (matches[at - 1], matches[at])
     distance = min(current.before - previous.before, current.after - previous.after)
     moved = Match { before: previous.before + distance, after: previous.after + distance }
@@ -55,6 +79,8 @@ fn line_up(edit matches: [Match], lists: Lists) {
 
 // Whether `moved` is another match, whose tokens are at least as alike as those of `current`.
 fn Lists.allow_move(self, current: Match, moved: Match) -> Bool {
+  proved require @has(current) and @has(moved)
+
   if moved == current { return false }
   (before, after) = (@before[moved.before], @after[moved.after])
   if @before[current.before] == @after[current.after] {
@@ -69,13 +95,20 @@ fn Lists.allow_move(self, current: Match, moved: Match) -> Bool {
 // the odd one out between the kept marks on either side. Counting from the start of the text isn't
 // enough to tell, since one edited inch mark shifts all the marks after it.
 fn keep_pairs(edit matches: [Match], lists: Lists, mark: Str) {
+  proved require lists.are_in_order(matches)
+  claim lists.are_in_order(matches)
+
   parity = Parity { before: odd_counts(lists.before, mark), after: odd_counts(lists.after, mark) }
   var kept_marks = List<Size>(), was_shifted = false
   for at in 1..matches.size - 1 {
+    invariant every position in kept_marks { 0 < position < matches.size - 1 }
+
     if lists.before[matches[at].before] == mark { kept_marks.push(at) }
   }
 
   for index, at in kept_marks {
+    invariant lists.are_in_order(matches)
+
     next = matches[kept_marks.get(index + 1) else (matches.size - 1)]
     if parity.is_shifted(matches[at]) != was_shifted
         and parity.is_shifted(next) == was_shifted
@@ -91,7 +124,11 @@ fn keep_pairs(edit matches: [Match], lists: Lists, mark: Str) {
 data Parity { before: List<Bool>, after: List<Bool> }
 
 // Whether an odd number of marks were added or dropped before a match.
-fn Parity.is_shifted(self, kept: Match) -> Bool { @before[kept.before] != @after[kept.after] }
+fn Parity.is_shifted(self, kept: Match) -> Bool {
+  proved require 0 <= kept.before < @before.size and 0 <= kept.after < @after.size
+
+  @before[kept.before] != @after[kept.after]
+}
 
 fn odd_counts(tokens: [Text], mark: Str) -> List<Bool> {
   var is_odd = List.filled(tokens.size + 1, false)
@@ -102,6 +139,10 @@ fn odd_counts(tokens: [Text], mark: Str) -> List<Bool> {
 // Returns `current` with one of its tokens swapped for the nearest equal one that's unmatched, if
 // that takes no more edits.
 fn Lists.alternative(self, previous: Match, current: Match, next: Match) -> Match? {
+  proved require precedes(previous, current) and precedes(current, next)
+  proved require next.before <= @before.size and next.after <= @after.size
+  claim if result is some(other) { precedes(previous, other) and precedes(other, next) }
+
   in_before = nearest_equals(@before, previous.before, current.before, next.before)
   in_after = nearest_equals(@after, previous.after, current.after, next.after)
   choices = in_before.map(before => Match { ..current, before })
@@ -111,8 +152,11 @@ fn Lists.alternative(self, previous: Match, current: Match, next: Match) -> Matc
 }
 
 // Finds the nearest token on each side of `at` that equals it, strictly between `low` and `high`.
-fn nearest_equals(tokens: [Text], low: Int, at: Int, high: Int) -> List<Int> {
-  var found = List<Int>()
+fn nearest_equals(tokens: [Text], low: Position, at: Position, high: Position) -> List<Position> {
+  proved require low < at < high <= tokens.size
+  claim every position in result { low < position < high }
+
+  var found = List<Position>()
   if tokens[low + 1..at].find_last(tokens[at]) is some(offset) { found.push(low + 1 + offset) }
   if tokens[at + 1..high].find(tokens[at]) is some(offset) { found.push(at + 1 + offset) }
   found
