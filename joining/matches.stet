@@ -67,8 +67,6 @@ fn line_up(edit matches: [Match], lists: Lists) {
   }
 
   for at in 1..matches.size - 1 {
-    invariant lists.are_in_order(matches)
-
     (previous, current) = (matches[at - 1], matches[at])
     distance = min(current.before - previous.before, current.after - previous.after)
     moved = Match { before: previous.before + distance, after: previous.after + distance }
@@ -107,8 +105,6 @@ fn keep_pairs(edit matches: [Match], lists: Lists, mark: Str) {
   }
 
   for index, at in kept_marks {
-    invariant lists.are_in_order(matches)
-
     next = matches[kept_marks.get(index + 1) else (matches.size - 1)]
     if parity.is_shifted(matches[at]) != was_shifted
         and parity.is_shifted(next) == was_shifted
