@@ -1,24 +1,24 @@
 # Notes
 
 ## Open questions about the spec
-- **Are "addresses" e-mail and web addresses?** We take them to be. A street address has spaces, so it can't be one token.
-- **Does a line break next to an edit count as spacing that's decided afresh?** We keep it, since replacing a paragraph's first word shouldn't merge two paragraphs. It gives way only to a mark that has to cling across it.
-- **Where is "can't" cut?** The spec shows "do n't", which is the Penn Treebank's way, so we follow that throughout: "ca" "n't" and "wo" "n't".
-- **Which language?** The contractions and abbreviations are English. Other text rejoins exactly, but a script without spaces isn't cut into words.
+None.
 
 ## Rules that must always hold
 1. If I edit nothing, I get my text back exactly.
-2. Two tokens that were neighbors, and that I didn't touch, keep the spacing that they had.
+2. Two tokens that were neighbors, and that I didn't touch, keep the spacing that they had, also when I hand back a whole list.
 3. Next to an edit, an opening mark clings to the right and a closing mark to the left, and two words never run together.
 4. No token is empty or contains whitespace.
 5. The text that I get back has my tokens, in order, with nothing but whitespace added.
 6. An edit changes only the tokens that I named, and one that's refused changes nothing.
 7. Decimals, abbreviations and addresses stay whole.
+8. One changed token gives the same text whether I edit it by position or hand back the whole list, so long as the list shows which token it was.
 
 ## Other rules
 Splitting:
+- The contractions and abbreviations are English. Other text rejoins exactly, but a script without spaces isn't cut into words.
+- Addresses are e-mail and web addresses.
 - Whitespace is Unicode's, so a no-break space separates tokens too.
-- The endings n't, 's, 'm, 'd, 'll, 're and 've are split off, in any case and with either apostrophe. Other words keep theirs: o'clock, 'tis, 'em, '90s.
+- The endings n't, 's, 'm, 'd, 'll, 're and 've are split off, in any case and with either apostrophe, so "can't" is "ca" and "n't". Other words keep theirs: o'clock, 'tis, 'em, '90s.
 - Hyphenated words, names such as AT&T, notes.txt and .NET, and numbers such as -5, 1,000.50, 10:30 and 1/2 are single tokens. Currency signs and % are split off.
 - An abbreviation is a listed word (splitting/abbreviations.stet), dotted letters such as U.S., or an initial other than I before a capital. It keeps its period even at the end of a sentence, so "plan B. Then" has no token for that period.
 - @names and #tags stay whole, as addresses do. Punctuation at the end of a link isn't part of it, and nor is a bracket that it didn't open.
@@ -31,7 +31,8 @@ Joining:
 - A dash, a symbol or a quotation mark faces the way that it did in the original, and so does one of its kind that replaces it. A bracket that touched a word, as in author(s), touches that word's replacement.
 - A new —, -- or / touches both neighbors, a new ellipsis or % touches the left one, and a new currency sign or # touches its number. Most other new symbols, and a lone -, get spaces.
 - New curly quotation marks go by their shape. New straight ones take turns to open and close, and a spare ' after an s is a possessive.
+- A line break next to an edit stays, unless a mark has to cling across it.
 - Tokens that replace others stay on their line. Where removed tokens had several line breaks around them, the widest is kept, unless that's at an end of the text.
 - Tokens that are inserted at a line break start the next line, unless the first of them clings to the left. To add words to the end of a line, splice them in with its last token.
 - A line break that a mark clings across moves to the mark's other side. It's dropped if the spacing there is unedited.
-- `set_tokens` matches tokens without regard to case. It sees a move as a removal and an insertion, so moved text loses its own spacing and line breaks.
+- `set_tokens` matches tokens without regard to case, though it can tell which of "The the" was dropped. It sees a move as a removal and an insertion, so moved text loses its own spacing and line breaks.
