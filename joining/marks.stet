@@ -1,7 +1,8 @@
 // Says what kind of token a text is, from that text alone.
 
 import unicode
-import ../text/chars { is_word_char, plain_char }
+import ../text/chars { is_apostrophe, is_word_char, plain_char }
+import ../text/encoding { text_of }
 import ../text/endings { endings }
 
 // The sides on which a token has no space. One that clings pulls its neighbor onto its line, while
@@ -20,6 +21,8 @@ pub table Cling       | to_left: Bool | to_right: Bool | pulls_left: Bool | pull
 pub type Kind = word | opening | closing | quote | dash | symbol
 
 pub fn kind_of(token: Str) -> Kind {
+  claim (result == :word) == (has_letter_or_digit(token) and not spells_an_ending(token))
+  claim if spells_an_ending(token) { result == :closing }
   claim if token is "(" | "[" | "\{" { result == :opening }
   claim if token is ")" | "]" | "}" | "." | "," | ";" | ":" | "!" | "?" { result == :closing }
 
@@ -48,6 +51,45 @@ pub fn kind_of(token: Str) -> Kind {
 pub fn first_char(token: Str) -> Char { token.chars.first() else panic("no token is empty") }
 
 fn is_ending(token: Str) -> Bool {
-  (token.has('\'') or token.contains("’"))
-    and endings.has(Text.from_chars(token.chars.map(plain_char)))
+  claim result == spells_an_ending(token)
+
+  if not token.chars.any(is_apostrophe) { return false }
+  chars = token.char_list()
+  plain = chars.map(plain_char)
+  prove plain.size == chars.size
+  prove every at, c in chars { plain[at] == plain_char(c) }
+  prove "n't".chars.remaining() == ['n', '\'', 't']
+  prove "'s".chars.remaining() == ['\'', 's']
+  prove "'m".chars.remaining() == ['\'', 'm']
+  prove "'d".chars.remaining() == ['\'', 'd']
+  prove "'ll".chars.remaining() == ['\'', 'l', 'l']
+  prove "'re".chars.remaining() == ['\'', 'r', 'e']
+  prove "'ve".chars.remaining() == ['\'', 'v', 'e']
+  text = text_of(plain)
+  prove if plain == ['n', '\'', 't'] { text == "n't" }
+  prove if plain == ['\'', 's'] { text == "'s" }
+  prove if plain == ['\'', 'm'] { text == "'m" }
+  prove if plain == ['\'', 'd'] { text == "'d" }
+  prove if plain == ['\'', 'l', 'l'] { text == "'ll" }
+  prove if plain == ['\'', 'r', 'e'] { text == "'re" }
+  prove if plain == ['\'', 'v', 'e'] { text == "'ve" }
+  endings.has(text)
+}
+
+// These two say what the rules mean by a word and an ending. They use none of the code's lists or
+// helpers, so that a slip in one of those can't change the claims too.
+spec fn has_letter_or_digit(token: Str) -> Bool {
+  any c in token.chars {
+    unicode.is_letter(c) or unicode.category(c) is :decimal_number | :letter_number | :other_number
+  }
+}
+
+spec fn spells_an_ending(token: Str) -> Bool {
+  match token.chars.remaining() {
+    ['n' | 'N', '\'' | '’', 't' | 'T'] => true
+    ['\'' | '’', 's' | 'S' | 'm' | 'M' | 'd' | 'D'] => true
+    ['\'' | '’', 'l' | 'L', 'l' | 'L'] => true
+    ['\'' | '’', 'r' | 'R' | 'v' | 'V', 'e' | 'E'] => true
+    else => false
+  }
 }
