@@ -11,7 +11,8 @@ must only panic explicitly
 
 import ./joining/align { Change, aligned, single_change }
 import ./joining/entries { Entry, are_entries_of, in_place_of }
-import ./joining/respace { is_respacing, respace }
+import ./joining/respace { respace }
+import ./joining/rules { is_respacing }
 import ./splitting/split as splitting
 import ./text/spaced { Spaced, is_token, spelled }
 

@@ -6,16 +6,19 @@ import ./entries { Entry }
 import ./habits { Habit, habits_of, inherited_habit }
 import ./marks { Cling, Kind, first_char, kind_of }
 import ./quotes { quote_clings }
+import ./rules { closes, opens, touches }
 
 pub fn clings_of(original: [Piece], entries: [Entry]) -> List<Cling> {
   claim result.size == entries.size
   claim every at, entry in entries {
-    match kind_of(entry.token) {
-      :word => result[at] == :neither
-      :opening => result[at].pulls_right
-      :closing => result[at].pulls_left
-      else => true
-    }
+    (if kind_of(entry.token) == :word { result[at] == :neither })
+      and (if closes(original, entry) { result[at] == :left })
+      and if opens(original, entry) {
+        result[at] == :right
+          or (result[at] == :right_touching_left
+            and entry.slot is some(slot)
+            and touches(original, slot))
+      }
   }
 
   habits = habits_of(original)

@@ -4,20 +4,52 @@
 import ../text/spaced { Piece }
 import ./entries { Entry }
 import ./marks { Kind, kind_of }
+import ./rules { touches }
 
 // A mark leans on a side if it's written against a word there, perhaps with other marks between.
 // The star in "(* a" doesn't lean left, since it's the bracket that clings.
 pub data Habit { kind: Kind, leans_left: Bool = false, leans_right: Bool = false }
 
+// A mark leans only on a side where it touches a token, and always does where that's a word.
+pub spec fn are_habits_of(habits: [Habit], original: [Piece]) -> Bool {
+  habits.size == original.size and every at, habit in habits {
+    habit.kind == kind_of(original[at].token)
+      and may_lean_left(original, at, habit.leans_left)
+      and may_lean_right(original, at, habit.leans_right)
+  }
+}
+
+spec fn may_lean_left(original: [Piece], at: Int, leans: Bool) -> Bool {
+  if not touches(original, at) { return not leans }
+  if kind_of(original[at - 1].token) is :word | :closing { leans }
+}
+
+spec fn may_lean_right(original: [Piece], at: Int, leans: Bool) -> Bool {
+  if not touches(original, at + 1) { return not leans }
+  if kind_of(original[at + 1].token) == :word { leans }
+}
+
 pub fn habits_of(original: [Piece]) -> List<Habit> {
-  claim result.size == original.size
+  claim are_habits_of(result, original)
 
   var habits = original.map(piece => Habit { kind: kind_of(piece.token) })
   for at in 1..original.size {
+    invariant every other, habit in habits {
+      habit.kind == kind_of(original[other].token)
+        and (if other < at { may_lean_left(original, other, habit.leans_left) })
+        and not habit.leans_right
+    }
+
     habits[at].leans_left = original[at].space.is_empty() and ends_a_word(habits[at - 1])
   }
 
   for at in reverse 1..original.size {
+    invariant every other, habit in habits {
+      habit.kind == kind_of(original[other].token)
+        and may_lean_left(original, other, habit.leans_left)
+        and if other >= at - 1 { may_lean_right(original, other, habit.leans_right) }
+    }
+
     habits[at - 1].leans_right = original[at].space.is_empty() and starts_a_word(habits[at])
   }
 

@@ -25,6 +25,7 @@ pub fn kind_of(token: Str) -> Kind {
   claim if spells_an_ending(token) { result == :closing }
   claim if token is "(" | "[" | "\{" { result == :opening }
   claim if token is ")" | "]" | "}" | "." | "," | ";" | ":" | "!" | "?" { result == :closing }
+  claim if is_opening_quote(token) or is_closing_quote(token) { result == :quote }
 
   if is_ending(token) { return :closing }
   if token.chars.any(is_word_char) { return :word }
@@ -76,8 +77,12 @@ fn is_ending(token: Str) -> Bool {
   endings.has(text)
 }
 
-// These two say what the rules mean by a word and an ending. They use none of the code's lists or
+// The rest says what the claims mean by each kind of token. It uses none of the code's lists or
 // helpers, so that a slip in one of those can't change the claims too.
+
+pub spec fn is_opening_quote(token: Str) -> Bool { token is "“" | "‘" | "«" | "‹" }
+pub spec fn is_closing_quote(token: Str) -> Bool { token is "”" | "’" | "»" | "›" }
+
 spec fn has_letter_or_digit(token: Str) -> Bool {
   any c in token.chars {
     unicode.is_letter(c) or unicode.category(c) is :decimal_number | :letter_number | :other_number

@@ -6,7 +6,7 @@
 import unicode
 import ./entries { Entry }
 import ./habits { Habit, inherited_habit }
-import ./marks { Cling, Kind, first_char }
+import ./marks { Cling, Kind, first_char, is_closing_quote, is_opening_quote }
 
 // Marks are paired only within their family.
 const families: List<Text> = ["\"“”", "'‘’", "`"]
@@ -15,6 +15,7 @@ const families: List<Text> = ["\"“”", "'‘’", "`"]
 pub fn quote_clings(entries: [Entry], kinds: [Kind], habits: [Habit]) -> List<Cling> {
   require kinds.size == entries.size
   claim result.size == entries.size
+  claim follow_shapes(result, entries, kinds, habits)
 
   var clings = List.filled_by(entries.size, at => if kinds[at] == :quote {
     settled_cling(entries, kinds, habits, at)
@@ -23,8 +24,13 @@ pub fn quote_clings(entries: [Entry], kinds: [Kind], habits: [Habit]) -> List<Cl
   })
 
   for family in families {
+    invariant follow_shapes(clings, entries, kinds, habits)
+
     var unsettled = List<Size>(), was_open = false
     for at, entry in entries {
+      invariant follow_shapes(clings, entries, kinds, habits)
+      invariant every spare in unsettled { spare < at and clings[spare] == :neither }
+
       if kinds[at] != :quote or not family.chars.has(first_char(entry.token)) { continue }
       if clings[at] == :neither {
         unsettled.push(at)
@@ -41,9 +47,31 @@ pub fn quote_clings(entries: [Entry], kinds: [Kind], habits: [Habit]) -> List<Cl
   clings
 }
 
+pub spec fn follow_shapes(
+  clings: [Cling],
+  entries: [Entry],
+  kinds: [Kind],
+  habits: [Habit],
+) -> Bool {
+  clings.size == entries.size == kinds.size and every at, entry in entries {
+    if kinds[at] == :quote and shape_cling(entry, habits) is some(cling) { clings[at] == cling }
+  }
+}
+
+// The side that a curly mark's shape gives it, unless the original's mark there leaned the other
+// way.
+spec fn shape_cling(entry: Entry, habits: [Habit]) -> Cling? {
+  habit = habits.get(entry.slot else -1)
+  leaned_left = habit is some(Habit { kind: :quote, leans_left: true, leans_right: false })
+  leaned_right = habit is some(Habit { kind: :quote, leans_left: false, leans_right: true })
+  if is_opening_quote(entry.token) and not leaned_left { return :right }
+  if is_closing_quote(entry.token) and not leaned_right { :left } else { none }
+}
+
 // Returns :neither for a mark that only pairing can settle.
 fn settled_cling(entries: [Entry], kinds: [Kind], habits: [Habit], at: Size) -> Cling {
   require at < entries.size and kinds.size == entries.size
+  claim if shape_cling(entries[at], habits) is some(cling) { result == cling }
 
   // The original comes before the shape, since “ closes a quotation in German.
   if inherited_habit(habits, entries, at, :quote) is some(habit)
@@ -71,6 +99,7 @@ fn take_turns(
 ) {
   require clings.size == entries.size
   proved require every at in unsettled { at < entries.size }
+  claim every at, cling in old clings { unsettled.has(at) or clings[at] == cling }
 
   // A mark that opens and is never closed, as in 'cause, mustn't turn the later pairs inside out.
   is_odd = unsettled.size % 2 == 1

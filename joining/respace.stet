@@ -4,36 +4,8 @@ import ../text/spaced { Piece, Spaced }
 import ./clings { clings_of }
 import ./entries { Entry, are_entries_of, kept_space }
 import ./line_breaks
-import ./marks { Cling, kind_of }
-
-// Whether `spaced` has exactly the entries' tokens, and its whitespace follows the rules.
-pub spec fn is_respacing(spaced: Spaced, original: Spaced, entries: [Entry]) -> Bool {
-  spaced.pieces.size == entries.size
-    and (every at, piece in spaced.pieces { piece.token == entries[at].token })
-    and (every at in 1..entries.size {
-      is_well_spaced(original.pieces, entries[at - 1], spaced.pieces[at].space, entries[at])
-    })
-    and if entries.size > 0 {
-      spaced.head() == original.head() and spaced.tail == original.tail
-    } else {
-      spaced.tail == original.head().bytes + original.tail.bytes
-    }
-}
-
-// What the rules ask of the whitespace between two tokens.
-spec fn is_well_spaced(original: [Piece], left: Entry, space: Str, right: Entry) -> Bool {
-  if left.slot is some(slot)
-      and right.slot == some(slot + 1)
-      and slot + 1 < original.size
-      and left.token == original[slot].token
-      and right.token == original[slot + 1].token {
-    space == original[slot + 1].space
-  } else if kind_of(left.token) == :opening or kind_of(right.token) == :closing {
-    space == ""
-  } else {
-    if kind_of(left.token) == :word and kind_of(right.token) == :word { space != "" }
-  }
-}
+import ./marks { Cling }
+import ./rules { is_respacing }
 
 pub fn respace(original: Spaced, entries: [Entry]) -> Spaced {
   proved require are_entries_of(entries, original.pieces)

@@ -1,0 +1,72 @@
+// What the claims ask of a joined text's whitespace. None of this runs.
+
+import ../text/spaced { Piece, Spaced }
+import ./entries { Entry }
+import ./marks { is_closing_quote, is_opening_quote, kind_of }
+
+// Whether `spaced` has exactly the entries' tokens, and its whitespace follows the rules.
+pub spec fn is_respacing(spaced: Spaced, original: Spaced, entries: [Entry]) -> Bool {
+  spaced.pieces.size == entries.size
+    and (every at, piece in spaced.pieces { piece.token == entries[at].token })
+    and (every at in 1..entries.size {
+      is_well_spaced(original.pieces, entries[at - 1], spaced.pieces[at].space, entries[at])
+    })
+    and if entries.size > 0 {
+      spaced.head() == original.head() and spaced.tail == original.tail
+    } else {
+      spaced.tail == original.head().bytes + original.tail.bytes
+    }
+}
+
+// What the rules ask of the whitespace between two tokens.
+spec fn is_well_spaced(original: [Piece], left: Entry, space: Str, right: Entry) -> Bool {
+  if left.slot is some(slot)
+      and right.slot == some(slot + 1)
+      and slot + 1 < original.size
+      and left.token == original[slot].token
+      and right.token == original[slot + 1].token {
+    space == original[slot + 1].space
+  } else if opens(original, left) or closes(original, right) {
+    space == ""
+  } else {
+    // A bracket may go on touching the word before it, as in "author(s)".
+    ends_apart = kind_of(left.token) == :word or closes(original, left)
+    starts_apart = kind_of(right.token) == :word
+      or (opens(original, right) and not (right.slot is some(slot) and touches(original, slot)))
+    if ends_apart and starts_apart { space != "" }
+  }
+}
+
+// A curly quotation mark goes by its shape, unless it stands where the original had a quotation
+// mark that may have faced the other way, as in the German „ja“.
+pub spec fn opens(original: [Piece], entry: Entry) -> Bool {
+  kind_of(entry.token) == :opening
+    or (is_opening_quote(entry.token)
+      and not (entry.slot is some(slot) and may_have_closed(original, slot)))
+}
+
+pub spec fn closes(original: [Piece], entry: Entry) -> Bool {
+  kind_of(entry.token) == :closing
+    or (is_closing_quote(entry.token)
+      and not (entry.slot is some(slot) and may_have_opened(original, slot)))
+}
+
+// Whether a quotation mark was written against the token before it, and not against a word after.
+spec fn may_have_closed(original: [Piece], slot: Int) -> Bool {
+  touches(original, slot)
+    and kind_of(original[slot].token) == :quote
+    and not (touches(original, slot + 1) and kind_of(original[slot + 1].token) == :word)
+}
+
+// Whether one was written against the token after it, and not against a word or a closing mark
+// before.
+spec fn may_have_opened(original: [Piece], slot: Int) -> Bool {
+  touches(original, slot + 1)
+    and kind_of(original[slot].token) == :quote
+    and not (touches(original, slot) and kind_of(original[slot - 1].token) is :word | :closing)
+}
+
+// Whether an original token was written against the one before it.
+pub spec fn touches(original: [Piece], slot: Int) -> Bool {
+  0 < slot < original.size and original[slot].space == ""
+}
