@@ -12,7 +12,7 @@ must only panic explicitly
 import ./joining/align { Change, aligned, single_change }
 import ./joining/entries { Entry, are_entries_of, in_place_of }
 import ./joining/respace { respace }
-import ./joining/rules { is_respacing }
+import ./joining/rules { is_fresh_spacing, is_respacing }
 import ./splitting/split as splitting
 import ./text/spaced { Spaced, is_token, spelled }
 
@@ -143,6 +143,11 @@ pub fn Prose.join(self) -> Text {
 // Joins tokens that have no original text, so that all of their spacing is decided afresh.
 pub fn join(tokens: [Text]) -> Text fails EditError {
   claim succeeds == every token in tokens { is_token(token) }
+  claim if succeeds {
+    any spaced: Spaced {
+      result == spelled(spaced.pieces) and is_fresh_spacing(spaced.pieces, tokens)
+    }
+  }
 
   var prose = split("")
   prose.splice(0, 0, tokens)

@@ -11,11 +11,40 @@ pub spec fn is_respacing(spaced: Spaced, original: Spaced, entries: [Entry]) -> 
     and (every at in 1..entries.size {
       is_well_spaced(original.pieces, entries[at - 1], spaced.pieces[at].space, entries[at])
     })
+    and (every piece in spaced.pieces {
+      piece.space is "" | " " or any known in original.pieces { known.space == piece.space }
+    })
     and if entries.size > 0 {
       spaced.head() == original.head() and spaced.tail == original.tail
     } else {
       spaced.tail == original.head().bytes + original.tail.bytes
     }
+}
+
+// Whether `pieces` has exactly these tokens, spaced as the rules ask when there's no original.
+pub spec fn is_fresh_spacing(pieces: [Piece], tokens: [Text]) -> Bool {
+  pieces.size == tokens.size and every at, piece in pieces {
+    piece.token == tokens[at]
+      and if at == 0 {
+        piece.space == ""
+      } else {
+        is_fresh_space(tokens[at - 1], piece.space, tokens[at])
+      }
+  }
+}
+
+spec fn is_fresh_space(left: Str, space: Str, right: Str) -> Bool {
+  is_opening = kind_of(left) == :opening or is_opening_quote(left)
+  is_closing = kind_of(right) == :closing or is_closing_quote(right)
+  ends_apart = kind_of(left) is :word | :closing or is_closing_quote(left)
+  starts_apart = kind_of(right) is :word | :opening or is_opening_quote(right)
+  if is_opening or is_closing {
+    space == ""
+  } else if ends_apart and starts_apart {
+    space == " "
+  } else {
+    space is "" | " "
+  }
 }
 
 // What the rules ask of the whitespace between two tokens.
