@@ -10,7 +10,7 @@ pub module
 must only panic explicitly
 
 import ./joining/align { Change, aligned, single_change }
-import ./joining/entries { Entry, are_entries_of, in_place_of }
+import ./joining/entries { Entry, are_entries_of, are_in_original_order, in_place_of }
 import ./joining/respace { respace }
 import ./joining/rules { is_fresh_spacing, is_respacing }
 import ./splitting/split as splitting
@@ -20,6 +20,7 @@ import ./text/spaced { Spaced, is_token, spelled }
 // afresh only next to an edit.
 pub type Prose { original: Spaced, entries: List<Entry> }
   claim are_entries_of(@entries, @original.pieces)
+  claim are_in_original_order(@entries)
 
 // Why an edit was refused. A refused edit changes nothing.
 pub type EditError = out_of_range | empty_token | whitespace_in_token(Text)

@@ -1,6 +1,6 @@
 // Finds the edits that turned one list of tokens into another.
 
-import ./entries { Entry, in_place_of }
+import ./entries { Entry, are_in_original_order, in_place_of }
 import ./matches { matches_of }
 
 // From `start` on, `removed` old tokens give way to `added` new ones.
@@ -30,8 +30,13 @@ pub fn aligned(entries: [Entry], tokens: [Text]) -> List<Entry> {
       and (entry.slot is none or any known in entries { known.slot == entry.slot })
   }
 
+  claim if are_in_original_order(entries) { are_in_original_order(result) }
+
   var aligned = List<Entry>(), done: Size = 0
   for kept in matches_of(entries.map(entry => entry.token), tokens) {
+    invariant done <= entries.size and aligned.size <= tokens.size
+    invariant if are_in_original_order(entries) { are_in_original_order(aligned + entries[done..]) }
+
     (before, after) = (kept.before, kept.after)
     if not (done <= before < entries.size and aligned.size <= after < tokens.size) {
       panic("the matches go through both lists in order")

@@ -12,6 +12,15 @@ pub spec fn are_entries_of(entries: [Entry], original: [Piece]) -> Bool {
   }
 }
 
+// Whether the entries that have slots are in the original's order.
+pub spec fn are_in_original_order(entries: [Entry]) -> Bool {
+  every at, entry in entries {
+    every later in at..entries.size {
+      if entry.slot is some(slot) and entries[later].slot is some(later_slot) { slot <= later_slot }
+    }
+  }
+}
+
 // Returns the original whitespace between two tokens, if they're unedited and were neighbors.
 pub fn kept_space(original: [Piece], left: Entry, right: Entry) -> Str? {
   left_slot = try left.slot
