@@ -9,7 +9,7 @@ pub module
 
 must only panic explicitly
 
-import ./joining/align { Change, aligned, single_change }
+import ./joining/align { Change, aligned, keeps_all_matches, single_change }
 import ./joining/entries { Entry, are_entries_of, are_in_original_order, in_place_of }
 import ./joining/respace { respace }
 import ./joining/rules { is_fresh_spacing, is_respacing }
@@ -121,6 +121,15 @@ pub fn Prose.set_tokens(edit self, tokens: [Text]) fails EditError {
     @tokens() == tokens and identical(@original, old @original)
   } else {
     identical(self, old self)
+  }
+
+  // The tokens that weren't edited keep their slots, and so their spacing.
+  claim if succeeds {
+    if single_change((old self).tokens(), tokens) is some(Change { start, removed, added }) {
+      @is_splice_of(old self, start, start + removed, tokens[start..start + added])
+    } else {
+      keeps_all_matches(@entries, old @entries)
+    }
   }
 
   check_tokens(tokens)

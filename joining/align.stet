@@ -1,7 +1,7 @@
 // Finds the edits that turned one list of tokens into another.
 
 import ./entries { Entry, are_in_original_order, in_place_of }
-import ./matches { matches_of }
+import ./matches { Match, are_all_matches, matches_of }
 
 // From `start` on, `removed` old tokens give way to `added` new ones.
 pub data Change { start: Size, removed: Size, added: Size }
@@ -11,6 +11,7 @@ pub data Change { start: Size, removed: Size, added: Size }
 pub fn single_change(before: [Text], after: [Text]) -> Change? {
   claim if result is some(Change { start, removed, added }) {
     after == before[..start] + after[start..start + added] + before[start + removed..]
+      and (removed == 0 or added == 0 or removed == added == 1)
   }
 
   start = before.common_prefix(after).size
@@ -19,6 +20,22 @@ pub fn single_change(before: [Text], after: [Text]) -> Change? {
   added = max(after.size - before.size, replaced)
   if before[start + removed..] != after[start + added..] { return none }
   Change { start, removed, added }
+}
+
+// Whether `after` has a slot of `before` for each token that the diff library finds in both.
+pub spec fn keeps_all_matches(after: [Entry], before: [Entry]) -> Bool {
+  any matches: List<Match> {
+    are_all_matches(matches, before.map(entry => entry.token), after.map(entry => entry.token))
+      and keeps_slots(after, before, matches)
+  }
+}
+
+spec fn keeps_slots(after: [Entry], before: [Entry], matches: [Match]) -> Bool {
+  every kept in matches {
+    0 <= kept.before < before.size
+      and 0 <= kept.after < after.size
+      and after[kept.after].slot == before[kept.before].slot
+  }
 }
 
 // Returns entries for `tokens`. Those that match an entry keep its slot, and each stretch
@@ -31,9 +48,12 @@ pub fn aligned(entries: [Entry], tokens: [Text]) -> List<Entry> {
   }
 
   claim if are_in_original_order(entries) { are_in_original_order(result) }
+  claim keeps_all_matches(result, entries)
 
+  matches = matches_of(entries.map(entry => entry.token), tokens)
   var aligned = List<Entry>(), done: Size = 0
-  for kept in matches_of(entries.map(entry => entry.token), tokens) {
+  for index, kept in matches {
+    invariant keeps_slots(aligned, entries, matches[..index])
     invariant done <= entries.size and aligned.size <= tokens.size
     invariant if are_in_original_order(entries) { are_in_original_order(aligned + entries[done..]) }
 
@@ -48,5 +68,7 @@ pub fn aligned(entries: [Entry], tokens: [Text]) -> List<Entry> {
   }
 
   aligned.append(in_place_of(entries[done..], tokens[aligned.size..]))
+  prove aligned.map(entry => entry.token) == tokens
+  prove keeps_slots(aligned, entries, matches)
   aligned
 }

@@ -26,20 +26,69 @@ spec fn Lists.has(self, kept: Match) -> Bool {
   0 <= kept.before < @before.size and 0 <= kept.after < @after.size
 }
 
+// 2 if a match is of equal tokens, 1 if they differ only in case, and otherwise 0.
+spec fn likeness(before: [Text], after: [Text], old_at: Int, new_at: Int) -> Int {
+  if not (0 <= old_at < before.size and 0 <= new_at < after.size) { return 0 }
+  if before[old_at] == after[new_at] { return 2 }
+  if unicode.fold_simple(before[old_at]) == unicode.fold_simple(after[new_at]) { 1 } else { 0 }
+}
+
+spec fn Lists.likeness(self, kept: Match) -> Int {
+  likeness(@before, @after, kept.before, kept.after)
+}
+
+// Whether each match has stayed, or has moved to tokens that are at least as alike.
+spec fn Lists.are_as_alike(self, matches: [Match], earlier: [Match]) -> Bool {
+  matches.size == earlier.size
+    and every at, kept in matches { @likeness(kept) >= @likeness(earlier[at]) }
+}
+
+// Whether there's a match for each one that the diff library finds, of tokens at least as alike.
+pub spec fn are_all_matches(matches: [Match], before: [Text], after: [Text]) -> Bool {
+  changes = diff.items(
+    before.map(token => unicode.fold_simple(token)),
+    after.map(token => unicode.fold_simple(token)),
+  )
+  found = changes.filter(change => change is :same(_, _))
+  matches.size == found.size and every at, kept in matches {
+    (at == 0 or (matches[at - 1].before < kept.before and matches[at - 1].after < kept.after))
+      and if found[at] is :same(old_at, new_at) {
+        likeness(before, after, kept.before, kept.after) >= likeness(before, after, old_at, new_at)
+      }
+  }
+}
+
+spec fn are_found(matches: [Match], changes: [diff.ItemChange]) -> Bool {
+  found = changes.filter(change => change is :same(_, _))
+  matches.size == found.size and every at, kept in matches {
+    found[at] is :same(old_at, new_at) and kept.before == old_at and kept.after == new_at
+  }
+}
+
 // Returns the matches in the order of both lists.
 pub fn matches_of(before: [Text], after: [Text]) -> List<Match> {
+  claim are_all_matches(result, before, after)
+
   // The lists' edges count as matches for now, so that each real one has two neighbors.
   var matches: List<Match> = [Match { before: -1, after: -1 }]
-  for change in diff.items(before.map(key), after.map(key)) {
+  changes = diff.items(before.map(key), after.map(key))
+  prove before.map(key) == before.map(token => unicode.fold_simple(token))
+  prove after.map(key) == after.map(token => unicode.fold_simple(token))
+  for done, change in changes {
+    invariant matches.size >= 1 and are_found(matches[1..], changes[..done])
+
     if change is :same(old_at, new_at) { matches.push(Match { before: old_at, after: new_at }) }
   }
 
   matches.push(Match { before: before.size, after: after.size })
   lists = Lists { before, after }
   if not lists.are_in_order(matches) { panic("a diff goes through both lists in order") }
+  spec found = matches
+  prove are_found(found[1..found.size - 1], changes)
   line_up(edit matches, lists)
   keep_pairs(edit matches, lists, "\"")
   keep_pairs(edit matches, lists, "'")
+  prove lists.are_as_alike(matches, found)
   matches[1..matches.size - 1]
 }
 
@@ -55,10 +104,10 @@ fn are_in_line(a: Match, b: Match) -> Bool { b.before - a.before == b.after - a.
 // pass comes last, so that of equal neighbors, the first is the one that's kept.
 fn line_up(edit matches: [Match], lists: Lists) {
   proved require lists.are_in_order(matches)
-  claim lists.are_in_order(matches)
+  claim lists.are_in_order(matches) and lists.are_as_alike(matches, old matches)
 
   for at in reverse 1..matches.size - 1 {
-    invariant lists.are_in_order(matches)
+    invariant lists.are_in_order(matches) and lists.are_as_alike(matches, old matches)
 
     (current, next) = (matches[at], matches[at + 1])
     distance = min(next.before - current.before, next.after - current.after)
@@ -67,6 +116,8 @@ fn line_up(edit matches: [Match], lists: Lists) {
   }
 
   for at in 1..matches.size - 1 {
+    invariant lists.are_in_order(matches) and lists.are_as_alike(matches, old matches)
+
     (previous, current) = (matches[at - 1], matches[at])
     distance = min(current.before - previous.before, current.after - previous.after)
     moved = Match { before: previous.before + distance, after: previous.after + distance }
@@ -78,6 +129,7 @@ fn line_up(edit matches: [Match], lists: Lists) {
 // Whether `moved` is another match, whose tokens are at least as alike as those of `current`.
 fn Lists.allow_move(self, current: Match, moved: Match) -> Bool {
   proved require @has(current) and @has(moved)
+  claim if result { @likeness(moved) >= @likeness(current) }
 
   if moved == current { return false }
   (before, after) = (@before[moved.before], @after[moved.after])
@@ -94,7 +146,7 @@ fn Lists.allow_move(self, current: Match, moved: Match) -> Bool {
 // enough to tell, since one edited inch mark shifts all the marks after it.
 fn keep_pairs(edit matches: [Match], lists: Lists, mark: Str) {
   proved require lists.are_in_order(matches)
-  claim lists.are_in_order(matches)
+  claim lists.are_in_order(matches) and lists.are_as_alike(matches, old matches)
 
   parity = Parity { before: odd_counts(lists.before, mark), after: odd_counts(lists.after, mark) }
   var kept_marks = List<Size>(), was_shifted = false
@@ -105,6 +157,8 @@ fn keep_pairs(edit matches: [Match], lists: Lists, mark: Str) {
   }
 
   for index, at in kept_marks {
+    invariant lists.are_in_order(matches) and lists.are_as_alike(matches, old matches)
+
     next = matches[kept_marks.get(index + 1) else (matches.size - 1)]
     if parity.is_shifted(matches[at]) != was_shifted
         and parity.is_shifted(next) == was_shifted
@@ -138,6 +192,7 @@ fn Lists.alternative(self, previous: Match, current: Match, next: Match) -> Matc
   proved require precedes(previous, current) and precedes(current, next)
   proved require next.before <= @before.size and next.after <= @after.size
   claim if result is some(other) { precedes(previous, other) and precedes(other, next) }
+  claim if result is some(other) { @likeness(other) == @likeness(current) }
 
   in_before = nearest_equals(@before, previous.before, current.before, next.before)
   in_after = nearest_equals(@after, previous.after, current.after, next.after)
@@ -150,7 +205,7 @@ fn Lists.alternative(self, previous: Match, current: Match, next: Match) -> Matc
 // Finds the nearest token on each side of `at` that equals it, strictly between `low` and `high`.
 fn nearest_equals(tokens: [Text], low: Position, at: Position, high: Position) -> List<Position> {
   proved require low < at < high <= tokens.size
-  claim every position in result { low < position < high }
+  claim every position in result { low < position < high and tokens[position] == tokens[at] }
 
   var found = List<Position>()
   if tokens[low + 1..at].find_last(tokens[at]) is some(offset) { found.push(low + 1 + offset) }
