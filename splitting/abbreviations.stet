@@ -1,6 +1,7 @@
 // Decides whether a period belongs to the word before it.
 
 import unicode
+import ../text/chars { is_hyphen }
 import ./glyphs { Glyphs }
 
 const in_any_case = word_list("""
@@ -28,7 +29,7 @@ pub fn takes_period(glyphs: Glyphs, start: Size, end: Size) -> Bool {
 
   // Only the last part of a word such as "non-U.S." counts.
   var part = end
-  while part > start and glyphs.at(part - 1) != '-' { part -= 1 }
+  while part > start and not is_hyphen(glyphs.at(part - 1)) { part -= 1 }
 
   first = glyphs.at(part)
   next = glyphs.at(glyphs.skip(end + 1, c => c.is_space()))
@@ -39,12 +40,24 @@ pub fn takes_period(glyphs: Glyphs, start: Size, end: Size) -> Bool {
     or glyphs.is_one_of(part, end, in_any_case)
     or (unicode.is_upper(first) and glyphs.is_one_of(part, end, with_a_capital))
     or (unicode.is_digit(next) and glyphs.is_one_of(part, end, before_a_number))
-    or (part >= 3 and end - part == 2 and glyphs.spells(part - 3, "et al"))
+    or (end - part == 2 and glyphs.spells(part, "al") and follows_et(glyphs, part))
 }
 
-// Whether a word is single letters with periods between them, as in U.S.A, e.g and 5p.m.
+// Any whitespace may part "et al.", since a line can break there.
+fn follows_et(glyphs: Glyphs, start: Size) -> Bool {
+  var end = start
+  while end > 0 and glyphs.at(end - 1).is_space() { end -= 1 }
+  end >= 2 and glyphs.spells(end - 2, "et")
+}
+
+// Whether a word is single letters with periods between them, as in U.S.A, e.g and 5:30p.m.
 fn is_dotted_letters(glyphs: Glyphs, start: Size, end: Size) -> Bool {
-  first = glyphs.skip(start, c => c.is_digit())
+  first = if glyphs.at(start).is_digit() {
+    glyphs.skip(start, c => c.is_digit() or c is ':' | '.' | '–')
+  } else {
+    start
+  }
+
   for at in first..end {
     fits = if (at - first) % 2 == 0 {
       unicode.is_letter(glyphs.at(at))

@@ -1,7 +1,7 @@
 // Finds e-mail addresses, web addresses, @names and #tags.
 
 import unicode
-import ../text/chars { is_word_char }
+import ../text/chars { is_apostrophe, is_word_char }
 import ./glyphs { Glyphs }
 
 // These limits are e-mail's and the DNS's own. They also keep splitting linear, since every word
@@ -38,7 +38,7 @@ fn name_end(glyphs: Glyphs, start: Size) -> Size {
   while end < glyphs.chars.size and end - start < longest_mailbox {
     c = glyphs.at(end)
     is_single = c is '.' | '-' and glyphs.at(end + 1) != c
-    if not (is_word_char(c) or c is '_' | '%' | '+' | '\'' or is_single) { break }
+    if not (is_word_char(c) or is_apostrophe(c) or c is '_' | '%' | '+' or is_single) { break }
     end += 1
   }
 

@@ -3,6 +3,7 @@
 import unicode
 import ../text/chars { is_apostrophe }
 import ../text/endings { endings }
+import ./addresses { address_end }
 import ./glyphs { Glyphs }
 import ./words { is_fresh_start, word_end }
 
@@ -42,7 +43,8 @@ pub fn apostrophe_word_end(glyphs: Glyphs, start: Size) -> Size? {
   opens_quotation = is_fresh_start(glyphs, start) and unicode.is_upper(glyphs.at(start + 1))
   is_ending = not opens_quotation and ending_starts(glyphs, start, end).last() == start
   is_clipped = glyphs.is_one_of(start, end, clipped_words) or is_decade(glyphs, start, end)
-  if is_ending or is_clipped { end } else { none }
+  if not (is_ending or is_clipped) { return none }
+  if address_end(glyphs, start + 1) is none { end } else { none }  // It may be 'em@example.com'.
 }
 
 fn is_decade(glyphs: Glyphs, start: Size, end: Size) -> Bool {

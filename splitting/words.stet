@@ -1,7 +1,7 @@
 // Finds where a word or a number ends.
 
 import unicode
-import ../text/chars { is_apostrophe, is_word_char }
+import ../text/chars { is_apostrophe, is_hyphen, is_word_char }
 import ./glyphs { Glyphs }
 
 // Returns the end of the word or the number at `start`, if there is one.
@@ -25,19 +25,23 @@ fn skip_leading_marks(glyphs: Glyphs, start: Size) -> Size? {
   var at = start
   if glyphs.at(at) is '-' | '+' | '−' { at += 1 }
   if glyphs.at(at) == '.' { at += 1 }
-  if is_fresh_start(glyphs, start) and unicode.is_digit(glyphs.at(at)) { at } else { none }
+  if unicode.is_digit(glyphs.at(at)) and is_fresh_start(glyphs, start) { at } else { none }
 }
 
 // Whether a mark at this position can't belong to what comes before it.
 pub fn is_fresh_start(glyphs: Glyphs, at: Size) -> Bool {
-  before = glyphs.at(at - 1)
+  // These marks may open or close, so it's what comes before them that tells.
+  var start = at
+  while start > 0 and glyphs.at(start - 1) is '\'' | '*' | '_' | '`' { start -= 1 }
+
+  before = glyphs.at(start - 1)
   before.is_space()
-    or before == '"'
-    or unicode.category(before) is :open_punctuation | :initial_punctuation | :currency_symbol
-      | :math_symbol
+    or before is '"' | '¿' | '¡' | '…' | '/' | ',' | ';' | ':'
+    or unicode.category(before) is :open_punctuation | :initial_punctuation | :dash_punctuation
+      | :currency_symbol | :math_symbol
 }
 
-// Whether a mark holds one word together, as in well-known, o'clock, 3.14, 10:30 and AT&T.
+// Whether a mark holds one word together, as in well-known, o'clock, 3.14, 1e+9, 10:30 and AT&T.
 fn is_inner_mark(glyphs: Glyphs, at: Size) -> Bool {
   before = glyphs.at(at - 1)
   after = glyphs.at(at + 1)
@@ -45,12 +49,13 @@ fn is_inner_mark(glyphs: Glyphs, at: Size) -> Bool {
 
   mark = glyphs.at(at)
   match mark {
-    '-' | '\u{2010}' | '\u{2011}' | '_' => true
+    _ if is_hyphen(mark) or mark == '_' => true
     // In "stop.Then", a space has been left out between two sentences.
     '.' => unicode.is_upper(before)
       or not unicode.is_upper(after)
       or not unicode.is_lower(glyphs.at(at + 2))
     ',' | ':' | '/' | '–' => unicode.is_digit(before) and unicode.is_digit(after)
+    '+' => before is 'e' | 'E' and unicode.is_digit(glyphs.at(at - 2)) and unicode.is_digit(after)
     '&' => unicode.is_upper(before) and unicode.is_upper(after)
     // Format characters are invisible ones, such as the soft hyphen.
     else => is_apostrophe(mark) or unicode.category(mark) == :format

@@ -15,6 +15,8 @@ const shapes: List<Text> = [
   "a@",
   "a's",
   "'a",
+  "'*",
+  "'s+",
   "\"",
   "(",
   ". ",

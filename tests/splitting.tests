@@ -40,10 +40,18 @@ test "a number stays whole" {
     "1/2",
     "10–20",
     "1e-5",
+    "1.5E+3",
+    "٣.٥e+3",
     "٣.١٤",
   )
   expect cut("Say {number}.") == "Say {number} ."
   expect cut("({number}), {number}, so") == "( {number} ) , {number} , so"
+}
+
+test "a number keeps its point and its sign after a mark that can't be closing anything" {
+  expect cut("*.5* '-5' so—.5 .25–.75 1/.5 a,-.5")
+    == "* .5 * ' -5 ' so — .5 .25 – .75 1 / .5 a , -.5"
+  expect cut("*so*.5 dogs'-5") == "* so * . 5 dogs ' - 5"
 }
 
 test "a mark beside a number isn't always part of it" {
@@ -108,6 +116,11 @@ test "an abbreviation keeps its period" {
     == "( {abbreviation} ) , {abbreviation} , {abbreviation}"
 }
 
+test "an abbreviation keeps its period after a time, any hyphen or a line break" {
+  expect cut("5:30p.m. non\u{2011}U.S. Lee et\nal. said")
+    == "5:30p.m. non\u{2011}U.S. Lee et al. said"
+}
+
 test "an initial keeps its period" {
   expect cut("J. R. R. Tolkien met É. Zola.") == "J. R. R. Tolkien met É. Zola ."
 }
@@ -131,6 +144,8 @@ test "an address stays whole" {
   address = each(
     "ann@example.com",
     "Ann.O'Neil+news@mail.Example.co.uk",
+    "o’neil@example.com",
+    "em@example.com",
     "zoë_@xn--bcher-kva.example",
     "mailto:ann@example.com?subject=Hi",
     "https://example.com/a,b/?q=1&r=%20#top",
