@@ -174,12 +174,20 @@ fn check_tokens(tokens: [Text]) fails EditError {
 }
 
 // Whether `tokens` have taken the place of those from `start` to `end`, while all the others keep
-// their slots in the original, and so their spacing.
+// their slots in the original, and so their spacing. A new token can only have the slot of one that
+// it replaced.
 spec fn Prose.is_splice_of(self, before: Prose, start: Int, end: Int, tokens: [Text]) -> Bool {
   0 <= start <= end <= before.entries.size
     and @entries.size == before.entries.size - (end - start) + tokens.size
     and @tokens() == before.tokens()[..start] + tokens + before.tokens()[end..]
     and @entries[..start] == before.entries[..start]
     and @entries[start + tokens.size..] == before.entries[end..]
+    and (every entry in @entries[start..start + tokens.size] {
+      if start == end {
+        entry.slot is none
+      } else {
+        any replaced in before.entries[start..end] { replaced.slot == entry.slot }
+      }
+    })
     and identical(@original, before.original)
 }
