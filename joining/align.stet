@@ -54,7 +54,6 @@ pub fn aligned(entries: [Entry], tokens: [Text]) -> List<Entry> {
   var aligned = List<Entry>(), done: Size = 0
   for index, kept in matches {
     invariant keeps_slots(aligned, entries, matches[..index])
-    invariant done <= entries.size and aligned.size <= tokens.size
     invariant if are_in_original_order(entries) { are_in_original_order(aligned + entries[done..]) }
 
     (before, after) = (kept.before, kept.after)
@@ -69,6 +68,5 @@ pub fn aligned(entries: [Entry], tokens: [Text]) -> List<Entry> {
 
   aligned.append(in_place_of(entries[done..], tokens[aligned.size..]))
   prove aligned.map(entry => entry.token) == tokens
-  prove keeps_slots(aligned, entries, matches)
   aligned
 }

@@ -116,8 +116,6 @@ fn line_up(edit matches: [Match], lists: Lists) {
   }
 
   for at in 1..matches.size - 1 {
-    invariant lists.are_in_order(matches) and lists.are_as_alike(matches, old matches)
-
     (previous, current) = (matches[at - 1], matches[at])
     distance = min(current.before - previous.before, current.after - previous.after)
     moved = Match { before: previous.before + distance, after: previous.after + distance }

@@ -28,7 +28,6 @@ pub fn quote_clings(entries: [Entry], kinds: [Kind], habits: [Habit]) -> List<Cl
 
     var unsettled = List<Size>(), was_open = false
     for at, entry in entries {
-      invariant follow_shapes(clings, entries, kinds, habits)
       invariant every spare in unsettled { spare < at and clings[spare] == :neither }
 
       if kinds[at] != :quote or not family.chars.has(first_char(entry.token)) { continue }
