@@ -2,7 +2,7 @@
 
 import unicode
 import ../text/chars { is_apostrophe, is_word_char, plain_char }
-import ../text/encoding { text_of }
+import ../text/encoding { encoded, text_of }
 import ../text/endings { endings }
 
 // The sides on which a token has no space. One that clings pulls its neighbor onto its line, while
@@ -55,26 +55,21 @@ fn is_ending(token: Str) -> Bool {
   claim result == spells_an_ending(token)
 
   if not token.chars.any(is_apostrophe) { return false }
-  chars = token.char_list()
-  plain = chars.map(plain_char)
-  prove plain.size == chars.size
-  prove every at, c in chars { plain[at] == plain_char(c) }
-  prove "n't".chars.remaining() == ['n', '\'', 't']
-  prove "'s".chars.remaining() == ['\'', 's']
-  prove "'m".chars.remaining() == ['\'', 'm']
-  prove "'d".chars.remaining() == ['\'', 'd']
-  prove "'ll".chars.remaining() == ['\'', 'l', 'l']
-  prove "'re".chars.remaining() == ['\'', 'r', 'e']
-  prove "'ve".chars.remaining() == ['\'', 'v', 'e']
+  plain = token.char_list().map(plain_char)
   text = text_of(plain)
-  prove if plain == ['n', '\'', 't'] { text == "n't" }
-  prove if plain == ['\'', 's'] { text == "'s" }
-  prove if plain == ['\'', 'm'] { text == "'m" }
-  prove if plain == ['\'', 'd'] { text == "'d" }
-  prove if plain == ['\'', 'l', 'l'] { text == "'ll" }
-  prove if plain == ['\'', 'r', 'e'] { text == "'re" }
-  prove if plain == ['\'', 'v', 'e'] { text == "'ve" }
+  proof endings_by_char(text, plain)
   endings.has(text)
+}
+
+proof fn endings_by_char(text: Str, chars: [Char]) {
+  require text == encoded(chars) and text.chars.remaining() == chars
+  claim (text == "n't") == (chars == ['n', '\'', 't'])
+  claim (text == "'s") == (chars == ['\'', 's'])
+  claim (text == "'m") == (chars == ['\'', 'm'])
+  claim (text == "'d") == (chars == ['\'', 'd'])
+  claim (text == "'ll") == (chars == ['\'', 'l', 'l'])
+  claim (text == "'re") == (chars == ['\'', 'r', 'e'])
+  claim (text == "'ve") == (chars == ['\'', 'v', 'e'])
 }
 
 // The rest says what the claims mean by each kind of token. It uses none of the code's lists or
