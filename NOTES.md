@@ -1,7 +1,7 @@
 # Notes
 
 ## Open questions about the spec
-None.
+- **Should `set_tokens` prefer a reading that drops whole lines?** Dropping the paragraph `The cat sat.` before `The dog ran.` gives `The\n\ndog ran.`, since the lists can't show which "The" went, and the first is kept. A user would see that as breaking rule 2, and it's common in real prose. Looking at the line breaks would mend it, but would be a second rule for ties, where one simple rule was asked for. For now the README gives it as a limit.
 
 ## Rules that must always hold
 1. If I edit nothing, I get my text back exactly.
@@ -19,9 +19,12 @@ Splitting:
 - Addresses are e-mail and web addresses.
 - Whitespace is Unicode's, so a no-break space separates tokens too.
 - The endings n't, 's, 'm, 'd, 'll, 're and 've are split off, in any case and with either apostrophe, so "can't" is "ca" and "n't". Other words keep theirs: o'clock, 'tis, 'em, '90s.
-- Hyphenated words, names such as AT&T, notes.txt and .NET, and numbers such as -5, 1,000.50, 10:30 and 1/2 are single tokens. Currency signs and % are split off.
-- An abbreviation is a listed word (splitting/abbreviations.stet), dotted letters such as U.S., or an initial other than I before a capital. It keeps its period even at the end of a sentence, so "plan B. Then" has no token for that period.
-- @names and #tags stay whole, as addresses do. Punctuation at the end of a link isn't part of it, and nor is a bracket that it didn't open.
+- Hyphenated words, names such as AT&T, notes.txt and .NET, and numbers such as -5, 1,000.50, 1e+9, 10:30 and 1/2 are single tokens. Currency signs and % are split off.
+- A number keeps its leading sign or point after a space, an opening mark, a dash or a separator, as in (-5), `*.5*` and .25–.75, but not after a word or a closing bracket, as in (a)-1.
+- An abbreviation is a listed word (splitting/abbreviations.stet), dotted letters such as U.S. and 5:30p.m., the al. of "et al.", or an initial other than I before a capital. It keeps its period even at the end of a sentence, so "plan B. Then" has no token for that period.
+- A mailbox starts with a letter or a digit, and may also have apostrophes, _, %, + and single periods and hyphens. In a mailbox or a host, -- is a dash, unless the address starts with a scheme or www., or it's the xn-- of an e-mail address or a link with a path.
+- A link with no scheme and no www. needs its last label in lowercase to keep its path, so ASP.NET/Java is cut. With no path it's a word like any other, so example.Com is cut, as stop.Then is.
+- @names and #tags stay whole, as addresses do. They start with a letter, and have only letters, digits and _. Punctuation at the end of a link isn't part of it, and nor is a bracket that it didn't open.
 - Each mark is a token, but a run such as ..., -- or ** is one. An emoji or an accented letter is never cut.
 
 Joining:
@@ -35,4 +38,4 @@ Joining:
 - Tokens that replace others stay on their line. Where removed tokens had several line breaks around them, the widest is kept, unless that's at an end of the text.
 - Tokens that are inserted at a line break start the next line, unless the first of them clings to the left. To add words to the end of a line, splice them in with its last token.
 - A line break that a mark clings across moves to the mark's other side. It's dropped if the spacing there is unedited.
-- `set_tokens` matches tokens without regard to case, though it can tell which of "The the" was dropped. It sees a move as a removal and an insertion, so moved text loses its own spacing and line breaks.
+- `set_tokens` matches tokens without regard to case, though it can tell which of "The the" was dropped. With three or more such neighbors, it may not. It sees a move as a removal and an insertion, so moved text loses its own spacing and line breaks.

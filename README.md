@@ -44,7 +44,9 @@ Splitting and joining 1.4 MB of text takes about 0.2 s and 80 MB of memory, and 
 
 **Where the lists can't settle which of equal neighbors you added or dropped, it's taken to be the last.** So dropping either `the` from `in the\nthe end` gives `in the\nend`. The same goes for a repeated phrase, and for a lone `"` beside another: one that you supply at the end of `"Wait.`, just before `"Why?"`, lands after the mark that opens `"Why?"`. To mean the first, edit by position. Adding or dropping both marks of a quotation does show which they were, unless the mark before or after them was edited too.
 
-When more than 500 tokens are removed or added at once, with a replacement counting as two, the comparison takes shortcuts to stay fast. It can then count untouched tokens as edited, mainly in very repetitive text that also has a long passage cut or a word moved.
+**A dropped passage can leave its own tokens in place of their equals just after it,** and its line breaks with them. Dropping the middle paragraph of `One.\n\nThe cat sat.\n\nThe dog ran.` gives `One.\n\nThe\n\ndog ran.` That happens when the two start alike, or when you also edit the first few tokens after it. To drop a passage, use `splice`.
+
+When more than 500 tokens are removed or added at once, with a replacement counting as two, the comparison takes shortcuts to stay fast. It can then count untouched tokens as edited, mainly when a long passage is also cut or a word moved, in a text where hardly any word occurs just once.
 
 ## What's proved
 These hold for every text and every edit:
@@ -52,11 +54,23 @@ These hold for every text and every edit:
 - No token is empty or contains whitespace.
 - The joined text is the tokens, in order, with only whitespace around them.
 - Two unedited tokens that were neighbors keep the whitespace between them, and the whitespace at the ends of the text stays.
-- Everywhere else, there's no space after an opening mark or before a closing one, and there is some between two words. `( [ {` are proved to count as opening marks, and `) ] } . , ; : ! ?` as closing ones. What kind any other token is, such as a word, a contraction or a quotation mark, is only tested.
+- Everywhere else, there's no space after an opening mark or before a closing one. A word or a closing mark is kept apart from a word or an opening mark after it, unless that mark stands where the original had no space, as in `author(s)`.
+- `join(tokens)` follows the same rules, with one plain space wherever it puts any, and none at the ends.
 - `insert`, `remove`, `replace` and `splice` change just the tokens that they name.
-- `set_tokens` leaves exactly the tokens that it's given. If inserting, removing or replacing one token makes that list, it has the same effect as that edit by position, taking the last of equal neighbors as the one added or dropped. For any other list, which tokens it counts as unedited is only tested.
+- `set_tokens` leaves exactly the tokens that it's given. If inserting, removing or replacing one token makes that list, it has the same effect as that edit by position, taking the last of equal neighbors as the one added or dropped.
+- With any other list, either it counts just one run of tokens as inserted or removed, or as many tokens keep their place in the original as the diff library finds in both lists, ignoring case. That it finds all there are is only tested, and so is which of several equal tokens is kept.
+- The tokens that keep their place are always in the original's order.
 - An edit is refused just when its position or a token is bad, and then it changes nothing.
 - No index is out of range, and no sum overflows. A few assumptions, such as that the diff library's answer is in order, are checked at run time instead, and would panic.
 
+In those rules:
+- The words are exactly the tokens with a letter or a digit, other than the endings `n't 's 'm 'd 'll 're 've`, in any case and with either apostrophe.
+- Those endings and `) ] } . , ; : ! ?` are closing marks, and `( [ {` are opening ones.
+- `“ ‘ « ‹` are opening marks and `” ’ » ›` closing ones. The proof leaves out one that is, or replaces, a quotation mark whose spacing in the original could mean that it faced the other way, as in the German `„ja“`.
+
 ## What's only tested
-Where a text is cut, and so that decimals, abbreviations and addresses stay whole; which way quotation marks, dashes and symbols face; and where a line break goes next to an edit. These are rules of thumb, tested on examples. Generated texts and edits are also compared with a plain model, whole lists with the same edits made by position, and test/large.stet tries texts of 2 MB.
+- **Where a text is cut,** and so that decimals, abbreviations and addresses stay whole. Besides examples, these are drawn at random and put among drawn marks and words. NOTES.md says which forms count.
+- **The other marks:** which way straight quotation marks, dashes and symbols face, the curly marks that the proof leaves out, and what kind a mark such as `¿` or `。` is. These are rules of thumb, tested on examples.
+- **Where a line break goes** next to an edit. Generated texts and edits are compared with a plain model, for this and the proved rules.
+- **Which tokens a whole list keeps.** Up to 500 changes, their number is compared with the most that could be kept. Generated lists are compared with the same edits made by position. So are varied documents of up to 2 MB in which a tool drops, replaces or adds a word all over (test/long_documents.stet), some with a long passage cut between two headings.
+- **Speed.** test/large.stet tries awkward texts of 2 MB.

@@ -24,8 +24,6 @@ pub fn quote_clings(entries: [Entry], kinds: [Kind], habits: [Habit]) -> List<Cl
   })
 
   for family in families {
-    invariant follow_shapes(clings, entries, kinds, habits)
-
     var unsettled = List<Size>(), was_open = false
     for at, entry in entries {
       invariant every spare in unsettled { spare < at and clings[spare] == :neither }

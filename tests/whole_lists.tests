@@ -1,5 +1,6 @@
 import unicode
 import wordsplit
+import ./edits { spliced }
 
 fn list_of(tokens: Str) -> List<Text> { unicode.words(tokens).map(token => copy token) }
 
@@ -120,6 +121,13 @@ test "of equal neighbors, the last is the one that was dropped or added" {
   expect_as_by_position("a  b\tc  b  c  d", [(3, 5, "")])
   expect_as_by_position("\"Yes.\"\n\"Why?", [(4, 5, "")])
   expect_as_by_position("\"Yes.\"\nWhy?\"", [(4, 4, "\"")])
+}
+
+// The README gives this as a limit, and NOTES.md asks whether it should stay.
+test "a dropped passage that starts like the next one leaves its first token" {
+  text = "One.\n\nThe cat sat.\n\nThe dog ran."
+  expect handed_back(text, [(2, 6, "")]) == "One.\n\nThe\n\ndog ran."
+  expect spliced(text, 2, 6, []) == "One.\n\nThe dog ran."
 }
 
 test "neighbors that differ in case aren't equal" {
