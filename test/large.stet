@@ -12,6 +12,7 @@ const shapes: List<Text> = [
   "a+",
   "a.Bc",
   "a.",
+  "1..",
   "a@",
   "a's",
   "'a",
