@@ -52,12 +52,7 @@ fn follows_et(glyphs: Glyphs, start: Size) -> Bool {
 
 // Whether a word is single letters with periods between them, as in U.S.A, e.g and 5:30p.m.
 fn is_dotted_letters(glyphs: Glyphs, start: Size, end: Size) -> Bool {
-  first = if glyphs.at(start).is_digit() {
-    glyphs.skip(start, c => c.is_digit() or c is ':' | '.' | '–')
-  } else {
-    start
-  }
-
+  first = number_end(glyphs, start, end)
   for at in first..end {
     fits = if (at - first) % 2 == 0 {
       unicode.is_letter(glyphs.at(at))
@@ -69,4 +64,13 @@ fn is_dotted_letters(glyphs: Glyphs, start: Size, end: Size) -> Bool {
   }
 
   end - first >= 3
+}
+
+// Returns the end of the number that a word starts with, or `start` if there's none.
+fn number_end(glyphs: Glyphs, start: Size, end: Size) -> Size {
+  if not glyphs.at(start).is_digit() { return start }
+
+  var at = start
+  while at < end and glyphs.at(at) is '0'..='9' | ':' | '.' | '–' { at += 1 }
+  at
 }
