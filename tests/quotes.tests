@@ -65,3 +65,12 @@ test "a quotation mark stays with its paragraph" {
   expect quoted("One.\n\nTwo.", 2, 4, "\"", "\"") == "One.\n\n\"Two.\""
   expect removed("\"One.\"\n\n\"Oh two.\"", 5) == "\"One.\"\n\n\"two.\""
 }
+
+test "a quotation of punctuation stays apart from the words around it" {
+  expect replaced(`Type "?" for help`, 0, "Press") == `Press "?" for help`
+  expect replaced(`the "(" sign`, 4, "mark") == `the "(" mark`
+}
+
+test "a mark after a dash closes, though its partner is part of a word" {
+  expect replaced("'Tis so—' he said", 4, "she") == "'Tis so—' she said"
+}
