@@ -74,3 +74,21 @@ test "a quotation of punctuation stays apart from the words around it" {
 test "a mark after a dash closes, though its partner is part of a word" {
   expect replaced("'Tis so—' he said", 4, "she") == "'Tis so—' she said"
 }
+
+const quotable: List<Text> = ["a", "5", "n't", "?", ".", ",", "(", ")", "—", "/", "*", "$", "..."]
+
+test "whatever a quotation starts and ends with, its marks keep their sides" {
+  mark = each("\"", "'", "`")
+  quotation = mark + each(quotable) + each("", " so ") + each(quotable) + mark
+  var prose = wordsplit.split("type {quotation} or {quotation} now")
+  for at, token in prose.tokens() {
+    if token is "type" | "or" | "now" { prose.replace(at, "new") }
+  }
+
+  expect prose.join() == "new {quotation} new {quotation} new"
+}
+
+test "a mark with a space inside it still faces its quotation" {
+  expect replaced(`say " hi ".`, 2, "bye") == `say "bye".`
+  expect replaced(`say (" hi ") now`, 3, "bye") == `say ("bye") now`
+}
