@@ -3,12 +3,18 @@
 
 import ../text/spaced { Piece }
 import ./entries { Entry }
-import ./marks { Kind, kind_of }
+import ./marks { Cling, Kind, kind_of }
 import ./rules { touches }
 
 // A mark leans on a side if it's written against a word there, perhaps with other marks between.
 // The star in "(* a" doesn't lean left, since it's the bracket that clings.
-pub data Habit { kind: Kind, leans_left: Bool = false, leans_right: Bool = false }
+// `tight_side` is the side with no space, if only one is so, whatever the token there is.
+pub data Habit {
+  kind: Kind,
+  tight_side: Cling,
+  leans_left: Bool = false,
+  leans_right: Bool = false,
+}
 
 // A mark leans only on a side where it touches a token, and always does where that's a word.
 pub spec fn are_habits_of(habits: [Habit], original: [Piece]) -> Bool {
@@ -32,7 +38,11 @@ spec fn may_lean_right(original: [Piece], at: Int, leans: Bool) -> Bool {
 pub fn habits_of(original: [Piece]) -> List<Habit> {
   claim are_habits_of(result, original)
 
-  var habits = original.map(piece => Habit { kind: kind_of(piece.token) })
+  var habits = List.filled_by(original.size, at => Habit {
+    kind: kind_of(original[at].token),
+    tight_side: tight_side(at > 0 and original[at].space == "", original.get(at + 1)?.space == ""),
+  })
+
   for at in 1..original.size {
     invariant every other, habit in habits {
       habit.kind == kind_of(original[other].token)
@@ -54,6 +64,12 @@ pub fn habits_of(original: [Piece]) -> List<Habit> {
   }
 
   habits
+}
+
+table tight_side(touches_left: Bool, touches_right: Bool) -> Cling {
+  true  | false => :left
+  false | true  => :right
+  _     | _     => :neither
 }
 
 // A mark has the habit of the original token that it is, or that it replaced, if they're of one

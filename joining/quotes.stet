@@ -59,8 +59,8 @@ pub spec fn follow_shapes(
 // way.
 spec fn shape_cling(entry: Entry, habits: [Habit]) -> Cling? {
   habit = habits.get(entry.slot else -1)
-  leaned_left = habit is some(Habit { kind: :quote, leans_left: true, leans_right: false })
-  leaned_right = habit is some(Habit { kind: :quote, leans_left: false, leans_right: true })
+  leaned_left = habit is some(Habit { kind: :quote, leans_left: true, leans_right: false, .. })
+  leaned_right = habit is some(Habit { kind: :quote, leans_left: false, leans_right: true, .. })
   if is_opening_quote(entry.token) and not leaned_left { return :right }
   if is_closing_quote(entry.token) and not leaned_right { :left } else { none }
 }
@@ -71,18 +71,32 @@ fn settled_cling(entries: [Entry], kinds: [Kind], habits: [Habit], at: Size) -> 
   claim if shape_cling(entries[at], habits) is some(cling) { result == cling }
 
   // The original comes before the shape, since “ closes a quotation in German.
-  if inherited_habit(habits, entries, at, :quote) is some(habit)
-      and habit.leans_left != habit.leans_right {
+  inherited = inherited_habit(habits, entries, at, :quote)
+  if inherited is some(habit) and habit.leans_left != habit.leans_right {
     return if habit.leans_left { :left } else { :right }
   }
 
   match unicode.category(first_char(entries[at].token)) {
     :initial_punctuation => :right
     :final_punctuation => :left
-    _ if at == 0 or kinds[at - 1] == :opening => :right
-    _ if at + 1 == kinds.size or kinds[at + 1] == :closing => :left
-    else => :neither
+    else => agreed(inherited?.tight_side else :neither, cling_by_neighbors(kinds, at))
   }
+}
+
+fn cling_by_neighbors(kinds: [Kind], at: Size) -> Cling {
+  require at < kinds.size
+
+  if at == 0 or kinds[at - 1] == :opening { return :right }
+  if at + 1 == kinds.size or kinds[at + 1] == :closing { :left } else { :neither }
+}
+
+// The neighbors mislead in `type "?"`, and the spacing does in `say " hi ".`, so where the two
+// disagree, it's left to pairing.
+table agreed(by_spacing: Cling, by_neighbors: Cling) -> Cling {
+  :left    | :right => :neither
+  :right   | :left  => :neither
+  :neither | _      => by_neighbors
+  _        | _      => by_spacing
 }
 
 // Settles the marks that lie between two settled ones of their family. `was_open` says whether the
