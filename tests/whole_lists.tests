@@ -151,3 +151,7 @@ test "a pair of marks is dropped or added between other quotations" {
   expect_as_by_position("{first}{mark}Why?{mark}{last}", [(4, 5, ""), (7, 8, "")])
   expect_as_by_position("{first}Why?{last}", [(4, 4, mark), (6, 6, mark)])
 }
+
+test "curly marks that move to the next word still face it" {
+  expect rewritten("a “big” dog here", "a big “ dog ” here") == "a big “dog” here"
+}
