@@ -66,18 +66,22 @@ spec fn is_well_spaced(original: [Piece], left: Entry, space: Str, right: Entry)
   }
 }
 
-// A curly quotation mark goes by its shape, unless it stands where the original had a quotation
-// mark that may have faced the other way, as in the German „ja“.
+// A curly quotation mark goes by its shape, unless it's unedited and may have faced the other way,
+// as in the German „ja“. A new ’ may also face that way, since it's the apostrophe in ’cause.
 pub spec fn opens(original: [Piece], entry: Entry) -> Bool {
   kind_of(entry.token) == :opening
     or (is_opening_quote(entry.token)
-      and not (entry.slot is some(slot) and may_have_closed(original, slot)))
+      and not (entry.slot is some(slot)
+        and may_have_closed(original, slot)
+        and entry.token == original[slot].token))
 }
 
 pub spec fn closes(original: [Piece], entry: Entry) -> Bool {
   kind_of(entry.token) == :closing
     or (is_closing_quote(entry.token)
-      and not (entry.slot is some(slot) and may_have_opened(original, slot)))
+      and not (entry.slot is some(slot)
+        and may_have_opened(original, slot)
+        and (entry.token == original[slot].token or entry.token == "’")))
 }
 
 // Whether a quotation mark was written against the token before it, and not against a word after.
