@@ -33,7 +33,7 @@ Joining:
 - A fresh space is one plain space, even where the original had a tab or two spaces.
 - A dash, a symbol or a quotation mark faces the way that it did in the original, and so does one of its kind that replaces it. A bracket that touched a word, as in author(s), touches that word's replacement.
 - A new —, -- or / touches both neighbors, a new ellipsis or % touches the left one, and a new currency sign or # touches its number. Most other new symbols, and a lone -, get spaces.
-- New curly quotation marks go by their shape. New straight ones take turns to open and close, and a spare ' after an s is a possessive.
+- New curly quotation marks go by their shape as in English, even in place of a mark that faced the other way. Only ’ keeps that side, for ’cause. New straight ones take turns to open and close, and a spare ' after an s is a possessive.
 - A line break next to an edit stays, unless a mark has to cling across it.
 - Tokens that replace others stay on their line. Where removed tokens had several line breaks around them, the widest is kept, unless that's at an end of the text.
 - Tokens that are inserted at a line break start the next line, unless the first of them clings to the left. To add words to the end of a line, splice them in with its last token.

@@ -66,7 +66,7 @@ These hold for every text and every edit:
 In those rules:
 - The words are exactly the tokens with a letter or a digit, other than the endings `n't 's 'm 'd 'll 're 've`, in any case and with either apostrophe.
 - Those endings and `) ] } . , ; : ! ?` are closing marks, and `( [ {` are opening ones.
-- `“ ‘ « ‹` are opening marks and `” ’ » ›` closing ones. The proof leaves out one that is, or replaces, a quotation mark whose spacing in the original could mean that it faced the other way, as in the German `„ja“`.
+- `“ ‘ « ‹` are opening marks and `” ’ » ›` closing ones. The proof leaves out an unedited one whose spacing in the original could mean that it faced the other way, as in the German `„ja“`, and a `’` that replaces such a mark, as in `’cause`.
 
 ## What's only tested
 - **Where a text is cut,** and so that decimals, abbreviations and addresses stay whole. Besides examples, these are drawn at random and put among drawn marks and words. NOTES.md says which forms count.

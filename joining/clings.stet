@@ -23,7 +23,7 @@ pub fn clings_of(original: [Piece], entries: [Entry]) -> List<Cling> {
 
   habits = habits_of(original)
   kinds = entries.map(entry => kind_of(entry.token))
-  quotes = quote_clings(entries, kinds, habits)
+  quotes = quote_clings(original, entries, kinds, habits)
   List.filled_by(entries.size, at => match kinds[at] {
     :word => Cling.neither
     :opening => if follows_its_word(habits, entries, kinds, at) {

@@ -4,6 +4,7 @@
 // straight ones that are left take turns to open and to close.
 
 import unicode
+import ../text/spaced { Piece }
 import ./entries { Entry }
 import ./habits { Habit, inherited_habit }
 import ./marks { Cling, Kind, first_char, is_closing_quote, is_opening_quote }
@@ -12,13 +13,18 @@ import ./marks { Cling, Kind, first_char, is_closing_quote, is_opening_quote }
 const families: List<Text> = ["\"“”", "'‘’", "`"]
 
 // Returns a cling for each entry, which is :neither for those that aren't quotation marks.
-pub fn quote_clings(entries: [Entry], kinds: [Kind], habits: [Habit]) -> List<Cling> {
+pub fn quote_clings(
+  original: [Piece],
+  entries: [Entry],
+  kinds: [Kind],
+  habits: [Habit],
+) -> List<Cling> {
   require kinds.size == entries.size
   claim result.size == entries.size
-  claim follow_shapes(result, entries, kinds, habits)
+  claim follow_shapes(result, original, entries, kinds, habits)
 
   var clings = List.filled_by(entries.size, at => if kinds[at] == :quote {
-    settled_cling(entries, kinds, habits, at)
+    settled_cling(original, entries, kinds, habits, at)
   } else {
     Cling.neither
   })
@@ -46,19 +52,22 @@ pub fn quote_clings(entries: [Entry], kinds: [Kind], habits: [Habit]) -> List<Cl
 
 pub spec fn follow_shapes(
   clings: [Cling],
+  original: [Piece],
   entries: [Entry],
   kinds: [Kind],
   habits: [Habit],
 ) -> Bool {
   clings.size == entries.size == kinds.size and every at, entry in entries {
-    if kinds[at] == :quote and shape_cling(entry, habits) is some(cling) { clings[at] == cling }
+    if kinds[at] == :quote and shape_cling(original, entry, habits) is some(cling) {
+      clings[at] == cling
+    }
   }
 }
 
-// The side that a curly mark's shape gives it, unless the original's mark there leaned the other
-// way.
-spec fn shape_cling(entry: Entry, habits: [Habit]) -> Cling? {
-  habit = habits.get(entry.slot else -1)
+// The side that a curly mark's shape gives it, unless it may follow the original's mark
+// there, and that leaned the other way.
+spec fn shape_cling(original: [Piece], entry: Entry, habits: [Habit]) -> Cling? {
+  habit = if has_a_new_shape(original, entry) { none } else { habits.get(entry.slot else -1) }
   leaned_left = habit is some(Habit { kind: :quote, leans_left: true, leans_right: false, .. })
   leaned_right = habit is some(Habit { kind: :quote, leans_left: false, leans_right: true, .. })
   if is_opening_quote(entry.token) and not leaned_left { return :right }
@@ -66,13 +75,21 @@ spec fn shape_cling(entry: Entry, habits: [Habit]) -> Cling? {
 }
 
 // Returns :neither for a mark that only pairing can settle.
-fn settled_cling(entries: [Entry], kinds: [Kind], habits: [Habit], at: Size) -> Cling {
+fn settled_cling(
+  original: [Piece],
+  entries: [Entry],
+  kinds: [Kind],
+  habits: [Habit],
+  at: Size,
+) -> Cling {
   require at < entries.size and kinds.size == entries.size
-  claim if shape_cling(entries[at], habits) is some(cling) { result == cling }
+  claim if shape_cling(original, entries[at], habits) is some(cling) { result == cling }
 
-  // The original comes before the shape, since “ closes a quotation in German.
+  // For an unedited mark the original comes before the shape, since “ closes a quotation in German.
   inherited = inherited_habit(habits, entries, at, :quote)
-  if inherited is some(habit) and habit.leans_left != habit.leans_right {
+  if inherited is some(habit)
+      and habit.leans_left != habit.leans_right
+      and not has_a_new_shape(original, entries[at]) {
     return if habit.leans_left { :left } else { :right }
   }
 
@@ -81,6 +98,13 @@ fn settled_cling(entries: [Entry], kinds: [Kind], habits: [Habit], at: Size) -> 
     :final_punctuation => :left
     else => agreed(inherited?.tight_side else :neither, cling_by_neighbors(kinds, at))
   }
+}
+
+// Whether an edit put in a mark whose shape says which way it faces. That of ’ doesn't, since it's
+// also the apostrophe in ’cause.
+fn has_a_new_shape(original: [Piece], entry: Entry) -> Bool {
+  entry.token is "“" | "‘" | "«" | "‹" | "”" | "»" | "›"
+    and original.get(entry.slot else -1)?.token != entry.token
 }
 
 fn cling_by_neighbors(kinds: [Kind], at: Size) -> Cling {

@@ -30,6 +30,7 @@ test "a quotation mark keeps its side when its partner is removed" {
 }
 
 test "a quotation mark that's replaced by another keeps its side" {
+  expect replaced("just 'cause", 1, "’") == "just ’cause"
   expect replaced("the dogs’ bowls", 2, "'") == "the dogs' bowls"
   expect replaced("“Hi there” he said", 3, "\"") == "“Hi there\" he said"
 }
