@@ -93,3 +93,9 @@ test "a mark with a space inside it still faces its quotation" {
   expect replaced(`say " hi ".`, 2, "bye") == `say "bye".`
   expect replaced(`say (" hi ") now`, 3, "bye") == `say ("bye") now`
 }
+
+test "a mark that lands on another in a rewritten passage doesn't take its side" {
+  expect spliced(`"Stop," he said.`, 0, 7, ["He", "said", ",", "\"", "Stop", ".", "\""])
+    == `He said, "Stop."`
+  expect spliced(`"It is" he said`, 3, 4, ["'", "big", "'", "\""]) == `"It is 'big'" he said`
+}

@@ -155,3 +155,8 @@ test "a pair of marks is dropped or added between other quotations" {
 test "curly marks that move to the next word still face it" {
   expect rewritten("a “big” dog here", "a big “ dog ” here") == "a big “dog” here"
 }
+
+test "marks that change their style keep their sides, with another edit beside them" {
+  expect rewritten("“Yes”\n\n“No”", `" Yes . " " No . "`) == "\"Yes.\"\n\n\"No.\""
+  expect rewritten("'Yes'\n\n'No'", "‘ Yes . ’ ‘ No . ’") == "‘Yes.’\n\n‘No.’"
+}
