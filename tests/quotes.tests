@@ -99,3 +99,25 @@ test "a mark that lands on another in a rewritten passage doesn't take its side"
     == `He said, "Stop."`
   expect spliced(`"It is" he said`, 3, 4, ["'", "big", "'", "\""]) == `"It is 'big'" he said`
 }
+
+const styles: List<(Text, Text)> = [("\"", "\""), ("'", "'"), ("“", "”"), ("‘", "’")]
+const clauses: List<Text> = ["go", "go on", "he said,", "stop.", "why not?"]
+
+fn passage(numbers: [u8], opening: Str, closing: Str) -> Text {
+  parts = numbers.map(number => {
+    clause = clauses[Int(number / 2) % clauses.size]
+    if number % 2 == 0 { opening + clause + closing } else { clause }
+  })
+
+  parts.join(" ")
+}
+
+test "a passage that's spliced over another is spaced as it was written" (
+  a: List<u8>,
+  b: List<u8>,
+) {
+  (old_style, new_style) = (each(styles), each(styles))
+  (before, after) = (passage(a, old_style.0, old_style.1), passage(b, new_style.0, new_style.1))
+  expect spliced(before, 0, wordsplit.split(before).size(), wordsplit.split(after).tokens())
+    == after
+}
