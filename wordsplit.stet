@@ -10,7 +10,9 @@ pub module
 must only panic explicitly
 
 import ./joining/align { Change, aligned, keeps_all_matches, single_change }
-import ./joining/entries { Entry, are_entries_of, are_in_original_order, in_place_of }
+import ./joining/entries {
+  Entry, are_entries_of, are_in_original_order, in_place_of, may_be_new_quote,
+}
 import ./joining/respace { respace }
 import ./joining/rules { is_fresh_spacing, is_respacing }
 import ./splitting/split as splitting
@@ -76,6 +78,8 @@ pub fn Prose.splice(edit self, start: Int, end: Int, tokens: [Text]) fails EditE
   } else {
     identical(self, old self)
   }
+
+  claim if succeeds and (old self).tokens()[start..end] == tokens { identical(self, old self) }
 
   if not (0 <= start <= end <= @entries.size) { fail :out_of_range }
   check_tokens(tokens)
@@ -186,7 +190,8 @@ spec fn Prose.is_splice_of(self, before: Prose, start: Int, end: Int, tokens: [T
       if start == end {
         entry.slot is none
       } else {
-        any replaced in before.entries[start..end] { replaced.slot == entry.slot }
+        (entry.slot is none and may_be_new_quote(entry.token, end - start, tokens.size))
+          or any replaced in before.entries[start..end] { replaced.slot == entry.slot }
       }
     })
     and identical(@original, before.original)
