@@ -57,3 +57,12 @@ test "marks that look like closing ones in technical prose don't cling" {
   expect replaced("use .NET now", 0, "try") == "try .NET now"
   expect replaced("Run:\n```\nmake\n```\n", 3, "test") == "Run:\n```\ntest\n```\n"
 }
+
+test "a symbol doesn't take its side from a different sort of symbol" {
+  expect spliced("up 5% now", 1, 3, ["by", "$", "6"]) == "up by $6 now"
+  expect spliced("up by $5 now", 1, 4, ["10", "%"]) == "up 10% now"
+}
+
+test "a symbol keeps its side when tokens are spliced in before it" {
+  expect spliced("so *very* good", 3, 4, ["!", "*"]) == "so *very!* good"
+}
