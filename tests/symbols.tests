@@ -1,3 +1,4 @@
+import wordsplit
 import ./edits { inserted, removed, replaced, spliced }
 
 test "a dash keeps the spacing that its author gave it" {
@@ -65,4 +66,19 @@ test "a symbol doesn't take its side from a different sort of symbol" {
 
 test "a symbol keeps its side when tokens are spliced in before it" {
   expect spliced("so *very* good", 3, 4, ["!", "*"]) == "so *very!* good"
+}
+
+const phrases: List<Text> = ["$5", "by €6", "5%", "by 90°", "so...", "you & me", "2 + 2", "a—b"]
+
+test "a phrase that's spliced over another keeps its symbol's usual spacing" {
+  (before, after) = (each(phrases), each(phrases))
+  end = 1 + wordsplit.split(before).size()
+  expect spliced("up {before} now", 1, end, wordsplit.split(after).tokens()) == "up {after} now"
+}
+
+test "splicing a token in beside a mark is like inserting it" {
+  (mark, added) = (each("*", "$", "%", "...", "-", "—"), each("x", "5", "!", "("))
+  text = "a" + each("", " ") + mark + each(" b", "(b)")
+  expect spliced(text, 1, 2, [added, mark]) == inserted(text, 1, added)
+  expect spliced(text, 1, 2, [mark, added]) == inserted(text, 2, added)
 }
