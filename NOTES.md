@@ -31,7 +31,7 @@ Joining:
 - A token that's replaced by the text that it had counts as unedited. One that's removed and inserted again is an edit.
 - A token that the user gives is never split or changed. With a letter or a digit in it, it's a word, unless it's one of the endings above, which cling to the left.
 - A fresh space is one plain space, even where the original had a tab or two spaces.
-- A dash, a symbol or a quotation mark faces the way that it did in the original, and so does one of its kind that replaces it. A bracket that touched a word, as in author(s), touches that word's replacement.
+- A dash, a symbol or a quotation mark faces the way that it did in the original, and so does one of its kind that replaces it. Currency signs are one kind, marks such as % and … are another, and the other symbols are a third. A bracket that touched a word, as in author(s), touches that word's replacement.
 - Where several tokens are replaced at once, a quotation mark replaces another only if it has the same rank among their quotation marks, counted from either end. Otherwise it's a new one.
 - A new —, -- or / touches both neighbors, a new ellipsis or % touches the left one, and a new currency sign or # touches its number. Most other new symbols, and a lone -, get spaces.
 - New curly quotation marks go by their shape as in English, even in place of a mark that faced the other way. Only ’ keeps that side, for ’cause. New straight ones take turns to open and close, and a spare ' after an s is a possessive.

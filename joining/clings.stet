@@ -33,10 +33,9 @@ pub fn clings_of(original: [Piece], entries: [Entry]) -> List<Cling> {
     }
     :closing => :left
     :quote => quotes[at]
-    :dash | :symbol => if inherited_habit(habits, entries, at, kinds[at]) is some(habit) {
-      touching(habit.leans_left, habit.leans_right)
-    } else {
-      usual_cling(entries, at)
+    :dash | :currency | :trailing | :symbol => match inherited_habit(habits, entries, kinds, at) {
+      some(habit) => touching(habit.leans_left, habit.leans_right)
+      none => usual_cling(entries, at, kinds[at])
     }
   })
 }
@@ -46,15 +45,17 @@ pub fn clings_of(original: [Piece], entries: [Entry]) -> List<Cling> {
 fn follows_its_word(habits: [Habit], entries: [Entry], kinds: [Kind], at: Size) -> Bool {
   require at < entries.size and kinds.size == entries.size
 
-  habit = inherited_habit(habits, entries, at, :opening) else return false
+  habit = inherited_habit(habits, entries, kinds, at) else return false
   habit.leans_left
     and at > 0
     and kinds[at - 1] == :word
-    and entries[at - 1].slot.map(slot => slot + 1) == entries[at].slot
+    and entries[at - 1].slot is some(slot)
+    and entries[at].slot == slot + 1
+    and habits[slot].kind == :word
 }
 
 // How a dash or a symbol is spaced when the original doesn't say.
-fn usual_cling(entries: [Entry], at: Size) -> Cling {
+fn usual_cling(entries: [Entry], at: Size, kind: Kind) -> Cling {
   require at < entries.size
 
   token = entries[at].token
@@ -64,13 +65,10 @@ fn usual_cling(entries: [Entry], at: Size) -> Cling {
     '-' if token == "-" => :neither  // A word keeps its own hyphens, so this one is a dash.
     '-' | '—' | '―' | '\u{2010}' | '\u{2011}' | '/' | '\\' => :touches_both
     '–' if follows_number and precedes_number => :touches_both
-    '.' | '…' | '%' | '‰' | '°' | '′' | '\u{2033}' | '™' | '®' | '†' | '‡' => :touches_left
     '#' => touching(false, precedes_number)
-    else => if unicode.category(first_char(token)) == :currency_symbol {
-      touching(follows_number and not precedes_number, precedes_number)
-    } else {
-      :neither
-    }
+    _ if kind == :trailing => :touches_left
+    _ if kind == :currency => touching(follows_number and not precedes_number, precedes_number)
+    else => :neither
   }
 }
 

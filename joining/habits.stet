@@ -73,21 +73,29 @@ table tight_side(touches_left: Bool, touches_right: Bool) -> Cling {
 }
 
 // A mark has the habit of the original token that it is, or that it replaced, if they're of one
-// kind. Where several tokens replaced one, only the first has.
-pub fn inherited_habit(habits: [Habit], entries: [Entry], at: Size, kind: Kind) -> Habit? {
-  require at < entries.size
+// kind. Where several tokens replaced one, only the first of that kind has.
+pub fn inherited_habit(habits: [Habit], entries: [Entry], kinds: [Kind], at: Size) -> Habit? {
+  require at < entries.size and kinds.size == entries.size
+  claim if result is some(habit) {
+    habit.kind == kinds[at] and entries[at].slot is some(slot) and habits.get(slot) == habit
+  }
 
   slot = try entries[at].slot
-  if at > 0 and entries[at - 1].slot == slot { return none }
   habit = habits.get(slot) else panic("a slot is in the original")
-  if habit.kind == kind { habit } else { none }
+  if habit.kind != kinds[at] { return none }
+  for earlier in reverse 0..at {
+    if entries[earlier].slot != slot { break }
+    if kinds[earlier] == habit.kind { return none }
+  }
+
+  habit
 }
 
 fn ends_a_word(habit: Habit) -> Bool {
   match habit.kind {
     :word | :closing => true
     :opening | :dash => false
-    :quote | :symbol => habit.leans_left
+    :quote | :currency | :trailing | :symbol => habit.leans_left
   }
 }
 
@@ -95,6 +103,6 @@ fn starts_a_word(habit: Habit) -> Bool {
   match habit.kind {
     :word | :opening => true
     :closing | :dash => false
-    :quote | :symbol => habit.leans_right
+    :quote | :currency | :trailing | :symbol => habit.leans_right
   }
 }

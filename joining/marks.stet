@@ -17,8 +17,9 @@ pub table Cling       | to_left: Bool | to_right: Bool | pulls_left: Bool | pull
   touches_both        | true          | true           | false            | false
 }
 
-// The endings of contractions count as closing marks, and slashes as dashes.
-pub type Kind = word | opening | closing | quote | dash | symbol
+// The endings of contractions count as closing marks, and slashes as dashes. A trailing mark is a
+// symbol that usually follows its word, such as % or an ellipsis.
+pub type Kind = word | opening | closing | quote | dash | currency | trailing | symbol
 
 pub fn kind_of(token: Str) -> Kind {
   claim (result == :word) == (has_letter_or_digit(token) and not spells_an_ending(token))
@@ -32,7 +33,8 @@ pub fn kind_of(token: Str) -> Kind {
 
   mark = first_char(token)
   match mark {
-    '.' if token.starts_with("..") => :symbol  // An ellipsis may stand on either side of a word.
+    '.' if token.starts_with("..") => :trailing  // An ellipsis may stand on either side of a word.
+    '…' | '%' | '‰' | '°' | '′' | '\u{2033}' | '™' | '®' | '†' | '‡' => :trailing
     '.' | ',' | ';' | ':' | '!' | '?' | '‽' => :closing
     '。' | '、' | '，' | '；' | '：' | '！' | '？' | '،' | '؛' | '؟' | '।' => :closing
     '¿' | '¡' => :opening
@@ -44,6 +46,7 @@ pub fn kind_of(token: Str) -> Kind {
       :close_punctuation => :closing
       :initial_punctuation | :final_punctuation => :quote
       :dash_punctuation => :dash
+      :currency_symbol => :currency
       else => :symbol
     }
   }

@@ -83,10 +83,11 @@ fn settled_cling(
   at: Size,
 ) -> Cling {
   require at < entries.size and kinds.size == entries.size
+  proved require kinds[at] == :quote
   claim if shape_cling(original, entries[at], habits) is some(cling) { result == cling }
 
   // For an unedited mark the original comes before the shape, since “ closes a quotation in German.
-  inherited = inherited_habit(habits, entries, at, :quote)
+  inherited = inherited_habit(habits, entries, kinds, at)
   if inherited is some(habit)
       and habit.leans_left != habit.leans_right
       and not has_a_new_shape(original, entries[at]) {

@@ -63,6 +63,7 @@ test "a bracket that was written against a word stays against its replacement" {
   expect replaced("the author(s)", 1, "writer") == "the writer(s)"
   expect replaced("the author (s)", 1, "writer") == "the writer (s)"
   expect replaced("the author(s)", 2, "[") == "the author[s)"
+  expect replaced("a+(b)", 1, "plus") == "a plus (b)"
   expect removed("the author(s)", 1) == "the (s)"
   expect inserted("the author(s)", 2, "list") == "the author list (s)"
 }
