@@ -125,6 +125,16 @@ test "an initial keeps its period" {
   expect cut("J. R. R. Tolkien met É. Zola.") == "J. R. R. Tolkien met É. Zola ."
 }
 
+test "an abbreviation keeps its period after a number, in a citation and before a comma" {
+  expect cut("5ft. tall, Roe v. Wade, an LL.B. from") == "5ft. tall , Roe v. Wade , an LL.B. from"
+  expect cut("I. M. Pei, J.-P. Sartre, Lee, K., Calif., so")
+    == "I. M. Pei , J. - P. Sartre , Lee , K. , Calif. , so"
+}
+
+test "a word that ends like et doesn't make an abbreviation of Al" {
+  expect cut("I met Al.") == "I met Al ."
+}
+
 test "some words are abbreviations only before a number" {
   expect cut("See No. 5, fig. 2, Jan. 7. No. Ask Jan.")
     == "See No. 5 , fig. 2 , Jan. 7 . No . Ask Jan ."
