@@ -72,7 +72,7 @@ test "a decimal stays whole" (seed: u64) {
 }
 
 const in_any_case = "approx|assn|ave|blvd|bros|cf|corp|dept|esp|etc|ft|govt|ibid|inc|lb|lbs|ltd"
-  + "|misc|oz|tbsp|tsp|univ|viz|vs|B.Sc|M.Sc|Ph.D"
+  + "|misc|oz|tbsp|tsp|univ|viz|vs|B.Sc|M.Sc|Ph.D|B.Ed|M.Ed|Ed.D|LL.B|LL.M|LL.D|M.Phil|D.Phil"
 
 const with_a_capital = "Adm|Capt|Cmdr|Co|Col|Cpl|Dr|Esq|Fr|Gen|Gov|Hon|Jr|Lt|Maj|Messrs|Mme|Mr|Mrs"
   + "|Ms|Mt|Mx|Pres|Prof|Rd|Rep|Rev|Sen|Sgt|Sr|St|Feb|Apr|Aug|Sep|Sept|Oct|Nov|Dec|Mon|Tue|Tues"
@@ -82,10 +82,11 @@ const before_a_number =
   "art|ca|Ch|chap|ed|eq|ext|Fig|figs|No|nos|op|p|para|pp|sec|tel|Vol|vols" + "|Jan|Mar|Jun|Jul"
 
 fn abbreviation(edit rng: Rng) -> Text {
-  word = match rng.below(4) {
+  word = match rng.below(5) {
     0 => one_of(edit rng, in_any_case) + "."
     1 => one_of(edit rng, with_a_capital) + "."
     2 => run_of(edit rng, 2, 4, "a.|d.|e.|m.|s.|é.")
+    3 => one_of(edit rng, "5|2.5|1/2|1,000|2–3") + one_of(edit rng, "ft.|lb.|lbs.|oz.|tbsp.|tsp.")
     else => one_of(edit rng, "5|11|5:30|5.30|9–5") + one_of(edit rng, "a.m.|p.m.")
   }
 
@@ -109,6 +110,19 @@ test "an abbreviation that depends on its neighbor stays whole" (seed: u64) {
     expect_whole(before, one_of(edit rng, before_a_number) + ".", "{space}12{after}")
     expect_whole(before, one_of(edit rng, "A.|D.|J.|M.|S.|É."), "{space}Lee{after}")
     expect_whole("{before}et{space}", "al.", after)
+    expect_whole(before, "v.", "{space}Lee{after}")
+    expect_whole(before, one_of(edit rng, "I.|J.|É."), one_of(edit rng, "{space}|-") + "M. Lee")
+    unlisted = run_of(edit rng, 1, 6, "a|C|I|é|n") + "."
+    expect_whole(before, unlisted, one_of(edit rng, ",|;") + after)
+  }
+}
+
+test "a plain word's period is a token, whatever word comes before" (seed: u64) {
+  var rng = random.new(seed)
+  for _ in 0..tries {
+    before = text_before(edit rng) + "q" + run_of(edit rng, 0, 3, "e|t|et|v") + " "
+    word = one_of(edit rng, "Al|al|I|1st|5V|so{one_of(edit rng, with_a_capital)}|left|so")
+    expect_whole(before + word, ".", one_of(edit rng, "| Then| U.S. law|)|\""))
   }
 }
 
