@@ -1,12 +1,12 @@
 // Decides whether a period belongs to the word before it.
 
 import unicode
-import ../text/chars { is_hyphen }
+import ../text/chars { is_hyphen, is_word_char }
 import ./glyphs { Glyphs }
 
 const in_any_case = word_list("""
   approx assn ave blvd bros cf corp dept esp etc ft govt ibid inc lb lbs ltd misc oz tbsp tsp
-  univ viz vs b.sc m.sc ph.d
+  univ viz vs b.sc m.sc ph.d b.ed m.ed ed.d ll.b ll.m ll.d m.phil d.phil
   """)
 
 // Without a capital, many of these are ordinary words or units.
@@ -33,28 +33,43 @@ pub fn takes_period(glyphs: Glyphs, start: Size, end: Size) -> Bool {
 
   first = glyphs.at(part)
   next = glyphs.at(glyphs.skip(end + 1, c => c.is_space()))
-  is_initial =
-    end - part == 1 and unicode.is_upper(first) and first != 'I' and unicode.is_upper(next)
-  is_initial
-    or is_dotted_letters(glyphs, part, end)
-    or glyphs.is_one_of(part, end, in_any_case)
+  letters = number_end(glyphs, part, end)
+  is_mid_sentence = glyphs.at(end + 1) is ',' | ';' and glyphs.skip(part, unicode.is_letter) == end
+  is_mid_sentence
+    or (end - part == 1 and is_initial(glyphs, part))
+    or is_dotted_letters(glyphs, letters, end)
+    or glyphs.is_one_of(letters, end, in_any_case)
     or (unicode.is_upper(first) and glyphs.is_one_of(part, end, with_a_capital))
     or (unicode.is_digit(next) and glyphs.is_one_of(part, end, before_a_number))
     or (end - part == 2 and glyphs.spells(part, "al") and follows_et(glyphs, part))
+}
+
+// Whether a lone letter before a period is an initial, or the v. of "Roe v. Wade".
+fn is_initial(glyphs: Glyphs, at: Size) -> Bool {
+  require at < glyphs.chars.size
+
+  letter = glyphs.at(at)
+  is_hyphenated = is_hyphen(glyphs.at(at + 2))
+  next = if is_hyphenated { at + 3 } else { glyphs.skip(at + 2, c => c.is_space()) }
+  if not (unicode.is_upper(letter) or letter == 'v') or not unicode.is_upper(glyphs.at(next)) {
+    return false
+  }
+
+  // "I" often ends a sentence, so it counts only before another initial.
+  letter != 'I' or (glyphs.at(next + 1) == '.' and glyphs.at(next + 2).is_space())
 }
 
 // Any whitespace may part "et al.", since a line can break there.
 fn follows_et(glyphs: Glyphs, start: Size) -> Bool {
   var end = start
   while end > 0 and glyphs.at(end - 1).is_space() { end -= 1 }
-  end >= 2 and glyphs.spells(end - 2, "et")
+  end >= 2 and glyphs.spells(end - 2, "et") and not is_word_char(glyphs.at(end - 3))
 }
 
-// Whether a word is single letters with periods between them, as in U.S.A, e.g and 5:30p.m.
+// Whether a word is single letters with periods between them, as in U.S.A and e.g.
 fn is_dotted_letters(glyphs: Glyphs, start: Size, end: Size) -> Bool {
-  first = number_end(glyphs, start, end)
-  for at in first..end {
-    fits = if (at - first) % 2 == 0 {
+  for at in start..end {
+    fits = if (at - start) % 2 == 0 {
       unicode.is_letter(glyphs.at(at))
     } else {
       glyphs.at(at) == '.'
@@ -63,14 +78,15 @@ fn is_dotted_letters(glyphs: Glyphs, start: Size, end: Size) -> Bool {
     if not fits { return false }
   }
 
-  end - first >= 3
+  end - start >= 3
 }
 
-// Returns the end of the number that a word starts with, or `start` if there's none.
+// Returns the end of the number that a word starts with, as 5:30p.m. does, or `start` if there's
+// none.
 fn number_end(glyphs: Glyphs, start: Size, end: Size) -> Size {
   if not glyphs.at(start).is_digit() { return start }
 
   var at = start
-  while at < end and glyphs.at(at) is '0'..='9' | ':' | '.' | '–' { at += 1 }
+  while at < end and glyphs.at(at) is '0'..='9' | ':' | '.' | ',' | '/' | '–' { at += 1 }
   at
 }
