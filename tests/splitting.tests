@@ -168,6 +168,18 @@ test "an address stays whole" {
     "example.com/about?x=1",
     "example.com:8080",
     "192.0.2.1:80/status",
+    "a@my--host.com",
+    "R&D@example.com",
+    "+15550100@example.com",
+    "https://example.org/wiki/Michelson–Morley_experiment",
+    "https://example.org/wiki/People’s_Park",
+    "my_site.example.com/a?b=1",
+    "example.com#/about",
+    "example.Com",
+    "EXAMPLE.COM/ABOUT",
+    "xn--bcher-kva.example",
+    "@ann-lee",
+    "@ann@social.example",
     "@ann_lee",
     "#news",
   )
