@@ -139,12 +139,13 @@ fn name(edit rng: Rng, separators: Str) -> Text {
 }
 
 fn host(edit rng: Rng) -> Text {
-  name(edit rng, "|.|-") + one_of(edit rng, ".com|.org|.co.uk|.example")
+  name(edit rng, "|.|-|_|.xn--") + one_of(edit rng, ".com|.org|.co.uk|.example")
 }
 
 fn path(edit rng: Rng) -> Text {
-  parts = "{name_parts}|/|/|.|,|;|:|!|?|'|-|--|_|=|&|%20|#|~|+|@|(a)|[0]"
-  one_of(edit rng, "/|:8080/|?q=|#a")
+  parts =
+    "{name_parts}|/|/|.|,|;|:|!|?|'|-|--|_|=|&|%20|#|~|+|@|(a)|[0]" + "|a–b|l·l|ン・レ|O’Neil|e’s_"
+  one_of(edit rng, "/|:8080/|?q=|#a|#/")
     + run_of(edit rng, 0, 6, parts)
     + one_of(edit rng, "a|5|/|=|(b)")
 }
@@ -156,13 +157,19 @@ fn link(edit rng: Rng) -> Text {
   }
 
   if rng.chance(0.3) { return unicode.lower(host(edit rng)) }
+  if rng.chance(0.3) {
+    domain = one_of(edit rng, ".Com|.COM|.Org|.EDU")
+    return name(edit rng, "|.|-") + domain + if rng.chance(0.5) { path(edit rng) } else { "" }
+  }
+
   (if rng.chance(0.2) { "192.0.2.1" } else { host(edit rng) }) + path(edit rng)
 }
 
 test "an e-mail address stays whole" (seed: u64) {
   var rng = random.new(seed)
   for _ in 0..tries {
-    address = name(edit rng, "|.|-|_|+|%|'|’") + "@" + host(edit rng)
+    mailbox = one_of(edit rng, "|||+1") + name(edit rng, "|.|-|_|+|%|&|'|’")
+    address = mailbox + one_of(edit rng, "@|@|@my--|@r3---") + host(edit rng)
     after = text_after(edit rng, ".|...|_|'s|’s|—so|--so|/so|,so|...so")
     expect_whole(text_before(edit rng), address, after)
   }
@@ -179,7 +186,10 @@ test "a web address stays whole" (seed: u64) {
 test "a name or a tag stays whole" (seed: u64) {
   var rng = random.new(seed)
   for _ in 0..tries {
-    tag = one_of(edit rng, "@|#") + one_of(edit rng, "a|É") + name(edit rng, "|_")
+    tag = one_of(edit rng, "@|#")
+      + one_of(edit rng, "a|É")
+      + unicode.lower(name(edit rng, "|_|-|.|@"))
+      + one_of(edit rng, "|Lee|_Lee")
     after = text_after(edit rng, ".|...|'s|’s|—so|--so|/so|,so")
     expect_whole(text_before(edit rng), tag, after)
   }
