@@ -3,25 +3,31 @@
 import unicode
 import ../text/chars { is_apostrophe, is_word_char }
 import ./glyphs { Glyphs }
+import ./words { is_inner_mark }
 
 // These limits are e-mail's and the DNS's own. They also keep splitting linear, since every word
 // looks ahead to see whether it starts an address.
 const longest_mailbox = 64
 const longest_host = 253
 
+// These end a host in any case. Others might not, as in ASP.NET/Java and Lt.Gov.
+const unmistakable_domains: List<Text> = ["com", "org", "edu"]
+
 // Returns the end of the address at `start`, if there is one.
 pub fn address_end(glyphs: Glyphs, start: Size) -> Size? {
   if glyphs.at(start) is '@' | '#' { return tag_end(glyphs, start) }
-  if not is_word_char(glyphs.at(start)) { return none }
+  is_phone_number = glyphs.at(start) == '+' and glyphs.at(start + 1).is_digit()
+  if not (is_word_char(glyphs.at(start)) or is_phone_number) { return none }
 
   name = name_end(glyphs, start)
   if glyphs.at(name) == '@' and is_word_char(glyphs.at(name + 1)) {
-    return host_end(glyphs, name + 1)
+    return mail_host_end(glyphs, name + 1)
   }
 
   has_scheme = glyphs.spells(name, "://")
     or (glyphs.spells(start, "mailto:") and is_word_char(glyphs.at(start + 7)))
-  if has_scheme or is_bare_link(glyphs, start) { link_end(glyphs, start) } else { none }
+  has_www = glyphs.spells(start, "www.") and is_word_char(glyphs.at(start + 4))
+  if has_scheme or has_www { link_end(glyphs, start) } else { bare_link_end(glyphs, start) }
 }
 
 fn tag_end(glyphs: Glyphs, start: Size) -> Size? {
@@ -29,8 +35,17 @@ fn tag_end(glyphs: Glyphs, start: Size) -> Size? {
     return none
   }
 
-  glyphs.skip(start + 1, c => is_word_char(c) or c == '_')
+  for at in start + 1..glyphs.chars.size {
+    c = glyphs.at(at)
+    is_inner = (c is '.' | '-' and is_inner_mark(glyphs, at))
+      or (c == '@' and is_word_char(glyphs.at(at + 1)))
+    if not (is_name_char(c) or is_inner) { return at }
+  }
+
+  glyphs.chars.size
 }
+
+fn is_name_char(c: Char) -> Bool { is_word_char(c) or c == '_' }
 
 // Returns the end of what may be a mailbox's name or a link's scheme.
 fn name_end(glyphs: Glyphs, start: Size) -> Size {
@@ -38,18 +53,25 @@ fn name_end(glyphs: Glyphs, start: Size) -> Size {
   while end < glyphs.chars.size and end - start < longest_mailbox {
     c = glyphs.at(end)
     is_single = c is '.' | '-' and glyphs.at(end + 1) != c
-    if not (is_word_char(c) or is_apostrophe(c) or c is '_' | '%' | '+' or is_single) { break }
+    if not (is_name_char(c) or is_apostrophe(c) or c is '%' | '+' | '&' or is_single) { break }
     end += 1
   }
 
   end
 }
 
+// Before the first period of an e-mail address's host, -- can't be a dash.
+fn mail_host_end(glyphs: Glyphs, start: Size) -> Size {
+  label_end = glyphs.skip(start, c => is_name_char(c) or c == '-')
+  has_more_labels = glyphs.at(label_end) == '.' and is_word_char(glyphs.at(label_end + 1))
+  host_end(glyphs, if has_more_labels { label_end } else { start })
+}
+
 fn host_end(glyphs: Glyphs, start: Size) -> Size {
   var end = start
   while end < glyphs.chars.size and end - start < longest_host {
     c = glyphs.at(end)
-    is_inner = c is '.' | '-' and is_word_char(glyphs.at(end + 1))
+    is_inner = c is '.' | '-' | '_' and is_word_char(glyphs.at(end + 1))
     is_punycode = end >= 2 and glyphs.spells(end - 2, "xn--")
     if not (is_word_char(c) or is_inner or is_punycode) { break }
     end += 1
@@ -58,24 +80,32 @@ fn host_end(glyphs: Glyphs, start: Size) -> Size {
   end
 }
 
-// Whether there's a link with no scheme, such as www.example.com or example.com/about.
-fn is_bare_link(glyphs: Glyphs, start: Size) -> Bool {
-  if glyphs.spells(start, "www.") { return is_word_char(glyphs.at(start + 4)) }
-
+// Returns the end of a link with no scheme and no www., such as example.com/about. With no path, a
+// host that could be ordinary words is left to the rules for those.
+fn bare_link_end(glyphs: Glyphs, start: Size) -> Size? {
   end = host_end(glyphs, start)
-  goes_on = match glyphs.at(end) {
+  host = glyphs.chars.slice(start, end) else panic("a host is inside the text")
+  last_dot = try host.find_last('.')
+  has_path = match glyphs.at(end) {
     '/' => true
     ':' => glyphs.at(end + 1).is_digit()
-    '?' | '#' => is_word_char(glyphs.at(end + 1))
+    '?' | '#' => is_word_char(glyphs.at(end + 1)) or glyphs.spells(end, "#/")
     else => false
   }
 
-  if not goes_on { return false }
-  host = glyphs.chars.slice(start, end) else panic("a host is inside the text")
-  last_dot = host.find_last_where(c => c == '.') else return false
+  // Only punycode puts -- in a host.
+  if glyphs.is_one_of(start + last_dot + 1, end, unmistakable_domains) or has_double_hyphen(host) {
+    return if has_path { link_end(glyphs, start) } else { end }
+  }
+
   domain = host[last_dot + 1..]
   is_name = domain.size >= 2 and domain.all(c => unicode.is_lower(c))
-  is_name or (host.count(c => c == '.') == 3 and host.all(c => c == '.' or c.is_digit()))
+  is_number = host.count(c => c == '.') == 3 and host.all(c => c == '.' or c.is_digit())
+  if has_path and (is_name or is_number) { link_end(glyphs, start) } else { none }
+}
+
+fn has_double_hyphen(chars: [Char]) -> Bool {
+  any at in 1..chars.size { chars[at - 1] == '-' and chars[at] == '-' }
 }
 
 // A link runs to the first thing that can't be in one, or to a bracket that it didn't open. Marks
@@ -84,7 +114,7 @@ fn link_end(glyphs: Glyphs, start: Size) -> Size {
   var end = start, open_brackets = 0
   for at in start..glyphs.chars.size {
     c = glyphs.chars[at]
-    if not can_be_in_link(c) { break }
+    if not can_be_in_link(glyphs, at) { break }
     if c is '(' | '[' | '{' { open_brackets += 1 }
     if c is ')' | ']' | '}' {
       if open_brackets == 0 { break }
@@ -97,6 +127,14 @@ fn link_end(glyphs: Glyphs, start: Size) -> Size {
   end
 }
 
-fn can_be_in_link(c: Char) -> Bool {
-  is_word_char(c) or (c is '!'..='~' and c is not '<' | '>' | '"' | '`')
+fn can_be_in_link(glyphs: Glyphs, at: Size) -> Bool {
+  c = glyphs.at(at)
+  is_possessive = glyphs.spells(at, "'s") and not is_name_char(glyphs.at(at + 2))
+  match c {
+    '<' | '>' | '"' | '`' => false
+    '’' if is_possessive => false
+    // A browser shows these as they are, in a page's title.
+    '’' | '–' | '·' | '・' => is_word_char(glyphs.at(at - 1)) and is_word_char(glyphs.at(at + 1))
+    else => is_word_char(c) or c is '!'..='~'
+  }
 }

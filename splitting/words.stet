@@ -42,7 +42,7 @@ pub fn is_fresh_start(glyphs: Glyphs, at: Size) -> Bool {
 }
 
 // Whether a mark holds one word together, as in well-known, o'clock, 3.14, 1e+9, 10:30 and AT&T.
-fn is_inner_mark(glyphs: Glyphs, at: Size) -> Bool {
+pub fn is_inner_mark(glyphs: Glyphs, at: Size) -> Bool {
   before = glyphs.at(at - 1)
   after = glyphs.at(at + 1)
   if not is_word_char(before) or not is_word_char(after) { return false }

@@ -102,16 +102,29 @@ test "an abbreviation stays whole" (seed: u64) {
   }
 }
 
+// An initial does change how an "I." just before it is cut, as in "I. M. Pei".
+fn expect_initial(before: Str, initial: Str, after: Str) {
+  var expected = tokens_of(before)
+  if expected.last_items(2) == ["I", "."]
+      and unicode.trim(before).ends_with("I.")
+      and not after.starts_with("-") {
+    expected.replace_range(expected.size - 2, expected.size, ["I."])
+  }
+
+  expected.push(initial)
+  expect tokens_of(before + initial + after).first_items(expected.size) == expected
+}
+
 test "an abbreviation that depends on its neighbor stays whole" (seed: u64) {
   var rng = random.new(seed)
   for _ in 0..tries {
     (before, after) = (text_before(edit rng), text_after(edit rng, "|'s"))
     space = one_of(edit rng, spaces)
     expect_whole(before, one_of(edit rng, before_a_number) + ".", "{space}12{after}")
-    expect_whole(before, one_of(edit rng, "A.|D.|J.|M.|S.|É."), "{space}Lee{after}")
+    expect_initial(before, one_of(edit rng, "A.|D.|J.|M.|S.|É."), "{space}Lee{after}")
     expect_whole("{before}et{space}", "al.", after)
     expect_whole(before, "v.", "{space}Lee{after}")
-    expect_whole(before, one_of(edit rng, "I.|J.|É."), one_of(edit rng, "{space}|-") + "M. Lee")
+    expect_initial(before, one_of(edit rng, "I.|J.|É."), one_of(edit rng, "{space}|-") + "M. Lee")
     unlisted = run_of(edit rng, 1, 6, "a|C|I|é|n") + "."
     expect_whole(before, unlisted, one_of(edit rng, ",|;") + after)
   }
