@@ -41,6 +41,8 @@ test "a number stays whole" {
     "10–20",
     "1e-5",
     "1.5E+3",
+    "1.5e−3",
+    "0·05",
     "٣.٥e+3",
     "٣.١٤",
   )
@@ -71,6 +73,11 @@ test "a word keeps its inner marks" {
     "co\u{ad}op",
   )
   expect cut("'{word}'!") == "' {word} ' !"
+}
+
+test "a name keeps its leading period inside brackets or quotation marks" {
+  expect cut(`(.NET) a ".txt" file`) == `( .NET ) a " .txt " file`
+  expect cut(`"Stop".Then (go).Now`) == `" Stop " . Then ( go ) . Now`
 }
 
 test "a missing space doesn't make two sentences one word" {
