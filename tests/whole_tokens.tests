@@ -57,8 +57,8 @@ fn decimal(edit rng: Rng) -> Text {
     run_of(edit rng, 1, 3, digits) + run_of(edit rng, 0, 2, ",000|,250")
   }
 
-  point = if whole == "" { "." } else { one_of(edit rng, ".|.|,") }
-  whole + point + run_of(edit rng, 1, 4, digits) + one_of(edit rng, "|||e5|e-10|E+3|kg")
+  point = if whole == "" { "." } else { one_of(edit rng, ".|.|,|·|٫|．") }
+  whole + point + run_of(edit rng, 1, 4, digits) + one_of(edit rng, "|||e5|e-10|e−3|E+3|kg")
 }
 
 test "a decimal stays whole" (seed: u64) {
@@ -205,5 +205,13 @@ test "a name or a tag stays whole" (seed: u64) {
       + one_of(edit rng, "|Lee|_Lee")
     after = text_after(edit rng, ".|...|'s|’s|—so|--so|/so|,so")
     expect_whole(text_before(edit rng), tag, after)
+  }
+}
+
+test "a name with a leading period stays whole" (seed: u64) {
+  var rng = random.new(seed)
+  for _ in 0..tries {
+    before = prose(edit rng) + one_of(edit rng, spaces) + run_of(edit rng, 0, 3, opening_marks)
+    expect_whole(before, one_of(edit rng, ".NET|.txt|.tar.gz"), text_after(edit rng, ".|'s|—so"))
   }
 }
