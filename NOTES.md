@@ -19,7 +19,7 @@ Splitting:
 - Addresses are e-mail and web addresses.
 - Whitespace is Unicode's, so a no-break space separates tokens too.
 - The endings n't, 's, 'm, 'd, 'll, 're and 've are split off, in any case and with either apostrophe, so "can't" is "ca" and "n't". Other words keep theirs: o'clock, 'tis, 'em, '90s.
-- Hyphenated words, names such as AT&T, notes.txt and .NET, and numbers such as -5, 1,000.50, 1e+9, 10:30 and 1/2 are single tokens. Currency signs and % are split off.
+- Hyphenated words, names such as AT&T, notes.txt and .NET, and numbers such as -5, 1,000.50, 0·05, 1e+9, 10:30 and 1/2 are single tokens. Currency signs and % are split off.
 - A number keeps its leading sign or point after a space, an opening mark, a dash or a separator, as in (-5), `*.5*` and .25–.75, but not after a word or a closing bracket, as in (a)-1.
 - An abbreviation is a listed word (splitting/abbreviations.stet), dotted letters such as U.S., the al. of "et al.", an initial or v. before a capital, or any word whose period is followed by a comma or a semicolon. I is an initial only before another. A number may come first, as in 5ft. and 5:30p.m. An abbreviation keeps its period even at the end of a sentence, so "plan B. Then" has no token for that period.
 - A mailbox starts with a letter, a digit or the + of a phone number, and may also have apostrophes, _, %, +, & and single periods and hyphens. In a mailbox or a host, -- is a dash, unless the address starts with a scheme or www., or it's in xn--, or between an @ and the next period.
