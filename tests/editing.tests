@@ -9,8 +9,25 @@ test "a word gets a space on each side" {
 }
 
 test "a closing mark clings to the left" {
-  mark =
-    each(".", ",", ";", ":", "!", "?", "?!", ")", "]", "}", "。", "）", "n't", "N’T", "'s", "’ll")
+  mark = each(
+    ".",
+    ",",
+    ";",
+    ":",
+    "!",
+    "?",
+    "?!",
+    "‼",
+    ")",
+    "]",
+    "}",
+    "。",
+    "）",
+    "n't",
+    "N’T",
+    "'s",
+    "’ll",
+  )
   expect inserted("one two", 1, mark) == "one{mark} two"
   expect replaced("one {mark} two", 0, "six").starts_with("six{mark.first_chars(1)}")
 }
