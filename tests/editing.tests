@@ -1,3 +1,4 @@
+import unicode
 import wordsplit
 import ./edits { inserted, removed, replaced, spliced }
 
@@ -83,4 +84,13 @@ test "a bracket that was written against a word stays against its replacement" {
   expect replaced("a+(b)", 1, "plus") == "a plus (b)"
   expect removed("the author(s)", 1) == "the (s)"
   expect inserted("the author(s)", 2, "list") == "the author list (s)"
+}
+
+test "every variant of an ASCII closing mark clings to the left too" {
+  for code in 0..0x10000 {
+    c = Char.of(u32(code)) else continue
+    if unicode.nfkc("{c}") is "." | "," | ";" | ":" | "!" | "?" | "!!" | "??" | "?!" | "!?" {
+      expect inserted("one two", 1, "{c}") == "one{c} two"
+    }
+  }
 }
