@@ -35,7 +35,10 @@ pub fn kind_of(token: Str) -> Kind {
   match mark {
     '.' if token.starts_with("..") => :trailing  // An ellipsis may stand on either side of a word.
     '…' | '%' | '‰' | '°' | '′' | '\u{2033}' | '™' | '®' | '†' | '‡' => :trailing
-    '.' | ',' | ';' | ':' | '!' | '?' | '‽' => :closing
+    '.' | ',' | ';' | ':' | '!' | '?' | '‽' | '‼' | '⁇' | '⁈' | '⁉' => :closing
+    // These are look-alikes of the ASCII marks, and their wide, vertical and small forms.
+    '\u{37e}' | '\u{2024}' | '\u{ff0e}' | '\u{fe10}' | '\u{fe13}'..='\u{fe16}' => :closing
+    '\u{fe50}' | '\u{fe52}' | '\u{fe54}'..='\u{fe57}' => :closing
     '。' | '、' | '，' | '；' | '：' | '！' | '？' | '،' | '؛' | '؟' | '।' => :closing
     '¿' | '¡' => :opening
     '`' if token.size > 1 => :symbol  // A fence around code has a line to itself.
