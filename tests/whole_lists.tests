@@ -135,6 +135,11 @@ test "neighbors that differ in case aren't equal" {
   expect_as_by_position("so  The\tthe  cat", [(at, at + 1, "")])
 }
 
+test "a dropped heading isn't taken for the same words in another case" {
+  expect handed_back("One.\n\nBIG DOGS\n\nBig  dogs bark.", [(2, 4, ""), (6, 7, "often howl")])
+    == "One.\n\nBig  dogs often howl."
+}
+
 test "a mark that's replaced isn't taken for its equal neighbor" {
   at = each(3, 4)
   expect_as_by_position("\"Yes.\"\n\"Why?\"", [(at, at + 1, "*")])
