@@ -63,3 +63,16 @@ test "an edit in each passage gives the same text either way" (passages: List<(L
   by_list.set_tokens(by_position.tokens())
   expect by_list.join() == by_position.join()
 }
+
+test "case shows which tokens were dropped" (numbers: List<u8>) {
+  words: List<Text> = ["the", "The", "THE", "big", "BIG", "é", "É"]
+  middle = numbers.map(number => pick(words, number) + pick(spaces[1..], number)).join("")
+  var by_list = wordsplit.split("first {middle}and last"), by_position = copy by_list
+  for at, token in reverse by_list.tokens() {
+    if token is "the" | "THE" | "BIG" | "é" { by_position.remove(at) }
+  }
+
+  by_position.replace(by_position.size() - 1, each("last", "LAST", "final"))
+  by_list.set_tokens(by_position.tokens())
+  expect by_list.join() == by_position.join()
+}
