@@ -39,4 +39,4 @@ Joining:
 - Tokens that replace others stay on their line. Where removed tokens had several line breaks around them, the widest is kept, unless that's at an end of the text.
 - Tokens that are inserted at a line break start the next line, unless the first of them clings to the left. To add words to the end of a line, splice them in with its last token.
 - A line break that a mark clings across moves to the mark's other side. It's dropped if the spacing there is unedited.
-- `set_tokens` matches tokens without regard to case, though it can tell which of "The the" was dropped. With three or more such neighbors, it may not. It sees a move as a removal and an insertion, so moved text loses its own spacing and line breaks.
+- `set_tokens` matches tokens without regard to case, but prefers those in the same case, so it can tell which of "The the" was dropped. It sees a move as a removal and an insertion, so moved text loses its own spacing and line breaks.

@@ -43,25 +43,15 @@ spec fn Lists.are_as_alike(self, matches: [Match], earlier: [Match]) -> Bool {
     and every at, kept in matches { @likeness(kept) >= @likeness(earlier[at]) }
 }
 
-// Whether there's a match for each one that the diff library finds, of tokens at least as alike.
+// Whether the matches are of like tokens, in order, and at least as many as the diff library finds.
 pub spec fn are_all_matches(matches: [Match], before: [Text], after: [Text]) -> Bool {
   changes = diff.items(
     before.map(token => unicode.fold_simple(token)),
     after.map(token => unicode.fold_simple(token)),
   )
-  found = changes.filter(change => change is :same(_, _))
-  matches.size == found.size and every at, kept in matches {
+  matches.size >= changes.count(change => change is :same(_, _)) and every at, kept in matches {
     (at == 0 or (matches[at - 1].before < kept.before and matches[at - 1].after < kept.after))
-      and if found[at] is :same(old_at, new_at) {
-        likeness(before, after, kept.before, kept.after) >= likeness(before, after, old_at, new_at)
-      }
-  }
-}
-
-spec fn are_found(matches: [Match], changes: [diff.ItemChange]) -> Bool {
-  found = changes.filter(change => change is :same(_, _))
-  matches.size == found.size and every at, kept in matches {
-    found[at] is :same(old_at, new_at) and kept.before == old_at and kept.after == new_at
+      and likeness(before, after, kept.before, kept.after) > 0
   }
 }
 
@@ -69,27 +59,67 @@ spec fn are_found(matches: [Match], changes: [diff.ItemChange]) -> Bool {
 pub fn matches_of(before: [Text], after: [Text]) -> List<Match> {
   claim are_all_matches(result, before, after)
 
-  // The lists' edges count as matches for now, so that each real one has two neighbors.
-  var matches: List<Match> = [Match { before: -1, after: -1 }]
-  changes = diff.items(before.map(key), after.map(key))
-  prove before.map(key) == before.map(token => unicode.fold_simple(token))
-  prove after.map(key) == after.map(token => unicode.fold_simple(token))
-  for done, change in changes {
-    invariant matches.size >= 1 and are_found(matches[1..], changes[..done])
-
-    if change is :same(old_at, new_at) { matches.push(Match { before: old_at, after: new_at }) }
+  lists = Lists { before, after }
+  (old_keys, new_keys) = (before.map(key), after.map(key))
+  prove old_keys == before.map(token => unicode.fold_simple(token))
+  prove new_keys == after.map(token => unicode.fold_simple(token))
+  var matches = by_diff(old_keys, new_keys)
+  if matches.any(kept => not lists.is_exact(kept)) {
+    matches = lists.best_of(matches, by_diff(before, after))
   }
 
-  matches.push(Match { before: before.size, after: after.size })
-  lists = Lists { before, after }
   if not lists.are_in_order(matches) { panic("a diff goes through both lists in order") }
+  if not matches.all(kept => old_keys.get(kept.before) == new_keys.get(kept.after)) {
+    panic("a diff matches like tokens")
+  }
+
   spec found = matches
-  prove are_found(found[1..found.size - 1], changes)
+  prove every at in 1..found.size - 1 { lists.likeness(found[at]) > 0 }
   line_up(edit matches, lists)
   keep_pairs(edit matches, lists, "\"")
   keep_pairs(edit matches, lists, "'")
   prove lists.are_as_alike(matches, found)
   matches[1..matches.size - 1]
+}
+
+// Returns what the diff library finds. The lists' edges count as matches too, so that each real one
+// has two neighbors.
+fn by_diff(before: [Text], after: [Text]) -> List<Match> {
+  claim result.size == 2 + diff.items(before, after).count(change => change is :same(_, _))
+
+  var matches: List<Match> = [Match { before: -1, after: -1 }]
+  for change in diff.items(before, after) {
+    if change is :same(old_at, new_at) { matches.push(Match { before: old_at, after: new_at }) }
+  }
+
+  matches + [Match { before: before.size, after: after.size }]
+}
+
+fn Lists.is_exact(self, kept: Match) -> Bool { @before.get(kept.before) == @after.get(kept.after) }
+
+// Takes `first`, except for the stretches where `second` parts from it and does better.
+fn Lists.best_of(self, first: [Match], second: [Match]) -> List<Match> {
+  claim result.size >= first.size
+
+  // Each stretch runs from one match that they share to the next.
+  var best = List<Match>(), start: Size = 0, other_start: Size = 0, other: Size = 0
+  for at, kept in first {
+    invariant start <= at and best.size >= start and other_start <= other
+
+    while other < second.size and second[other].before < kept.before { other += 1 }
+    if other >= second.size or second[other] != kept { continue }
+    is_better = @merit(second[other_start..other + 1]) > @merit(first[start..at + 1])
+    best.extend(if is_better { second[other_start..other] } else { first[start..at] })
+    start = at
+    other_start = other
+  }
+
+  best + first[start..]
+}
+
+// More matches are better, and then more in the same case.
+fn Lists.merit(self, matches: [Match]) -> (Int, Int) {
+  (matches.size, matches.count(kept => @is_exact(kept)))
 }
 
 // Case is ignored, or a change of case could match a word with a neighbor on another line.
