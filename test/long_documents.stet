@@ -123,7 +123,17 @@ fn check_documents(seed: u64, size: Size, tool: Tool) {
   check("{name}, with a cut", first + varied[start..end] + last, first + last, tool)
 }
 
+// In two copies of a document, no word occurs just once. The first copy loses a passage.
+fn check_copies(seed: u64, size: Size, start: Size, end: Size, tool: Tool) {
+  document = paragraphs(seed, size, most_syllables: 2)
+  (first, last) = (document[..start] + ["Interlude\n\n"], ["Finale\n\n"] + document[end..])
+  whole = first + document[start..end] + last
+  name = "{tool} on two copies from seed {seed}, without paragraphs {start} to {end}"
+  check(name, whole + whole, first + last + whole, tool)
+}
+
 fn main() {
+  check_copies(0, 100, 10, 30, :drop_the)
   for tool in Tool.all {
     for seed in 0..3 { check_documents(u64(seed), 600, tool) }
     check_documents(10, 5_000, tool)  // This is about 2 MB.
