@@ -134,8 +134,13 @@ fn check_copies(seed: u64, size: Size, start: Size, end: Size, tool: Tool) {
 
 fn main() {
   check_copies(0, 100, 10, 30, :drop_the)
+  var rng = random.new(0)
   for tool in Tool.all {
     for seed in 0..3 { check_documents(u64(seed), 600, tool) }
     check_documents(10, 5_000, tool)  // This is about 2 MB.
+    for _ in 0..4 {
+      start = rng.below(150)
+      check_copies(u64(rng.below(1_000)), 300, start, start + 1 + rng.below(150), tool)
+    }
   }
 }
