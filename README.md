@@ -46,7 +46,7 @@ Splitting and joining 1.4 MB of text takes about 0.2 s and 80 MB of memory, and 
 
 **A dropped passage can leave its own tokens in place of their equals just after it,** and its line breaks with them. Dropping the middle paragraph of `One.\n\nThe cat sat.\n\nThe dog ran.` gives `One.\n\nThe\n\ndog ran.` That happens when the two start alike, or when you also edit the first few tokens after it. To drop a passage, use `splice`.
 
-When more than 500 tokens are removed or added at once, with a replacement counting as two, the comparison takes shortcuts to stay fast. It can then count untouched tokens as edited, mainly when a long passage is also cut or a word moved, in a text where hardly any word occurs just once.
+When more than 500 tokens are removed or added at once, with a replacement counting as two, the comparison takes shortcuts to stay fast. It can then count untouched tokens as edited, mainly when long passages are also cut from a text that keeps repeating a few phrases.
 
 ## What's proved
 These hold for every text and every edit:
@@ -58,7 +58,7 @@ These hold for every text and every edit:
 - `join(tokens)` follows the same rules, with one plain space wherever it puts any, and none at the ends.
 - `insert`, `remove`, `replace` and `splice` change just the tokens that they name, and replacing tokens with the same ones changes nothing.
 - `set_tokens` leaves exactly the tokens that it's given. If inserting, removing or replacing one token makes that list, it has the same effect as that edit by position, taking the last of equal neighbors as the one added or dropped.
-- With any other list, either it counts just one run of tokens as inserted or removed, or as many tokens keep their place in the original as the diff library finds in both lists, ignoring case. That it finds all there are is only tested, and so is which of several equal tokens is kept.
+- With any other list, either it counts just one run of tokens as inserted or removed, or at least as many tokens keep their place in the original as the diff library finds in both lists, ignoring case. That it finds all there are is only tested, and so is which of several equal tokens is kept.
 - The tokens that keep their place are always in the original's order.
 - An edit is refused just when its position or a token is bad, and then it changes nothing.
 - No index is out of range, and no sum overflows. A few assumptions, such as that the diff library's answer is in order, are checked at run time instead, and would panic.
@@ -72,5 +72,5 @@ In those rules:
 - **Where a text is cut,** and so that decimals, abbreviations and addresses stay whole. Besides examples, these are drawn at random and put among drawn marks and words. NOTES.md says which forms count.
 - **The other marks:** which way straight quotation marks, dashes and symbols face, the curly marks that the proof leaves out, and what kind a mark such as `¿` or `。` is. These are rules of thumb, tested on examples.
 - **Where a line break goes** next to an edit. Generated texts and edits are compared with a plain model, for this and the proved rules.
-- **Which tokens a whole list keeps.** Up to 500 changes, their number is compared with the most that could be kept. Generated lists are compared with the same edits made by position. So are varied documents of up to 2 MB in which a tool drops, replaces or adds a word all over (test/long_documents.stet), some with a long passage cut between two headings.
+- **Which tokens a whole list keeps.** Up to 500 changes, their number is compared with the most that could be kept. Generated lists are compared with the same edits made by position. So are varied documents of up to 2 MB in which a tool drops, replaces or adds a word all over (test/long_documents.stet), some with a long passage cut between two headings, even where no word is unique.
 - **Speed.** test/large.stet tries awkward texts of 2 MB.

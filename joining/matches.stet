@@ -1,10 +1,12 @@
 // Works out which tokens of an old list were kept in a new one.
 //
-// A diff finds how many can be kept. Where a token has its like nearby, the diff may pick either,
-// so its matches are then moved to where they leave the simplest edits.
+// Several diffs propose matches, and each stretch takes the best. Where a token has its like
+// nearby, a diff may pick either, so the matches are then moved to where they leave the simplest
+// edits.
 
 import diff
 import unicode
+import ./phrases { by_phrases }
 
 // A position in a list, or just outside it.
 pub type Position = Int where -1 <= it <= 1 << 56
@@ -15,6 +17,9 @@ pub data Match { before: Position, after: Position }
 data Lists { before: [Text], after: [Text] }
 
 fn precedes(a: Match, b: Match) -> Bool { a.before < b.before and a.after < b.after }
+
+// How far it is from one match to a later one, in the list where they're closer.
+pub fn distance(a: Match, b: Match) -> Int { min(b.before - a.before, b.after - a.after) }
 
 // Whether the matches go through both lists in order.
 fn Lists.are_in_order(self, matches: [Match]) -> Bool {
@@ -64,6 +69,7 @@ pub fn matches_of(before: [Text], after: [Text]) -> List<Match> {
   prove old_keys == before.map(token => unicode.fold_simple(token))
   prove new_keys == after.map(token => unicode.fold_simple(token))
   var matches = by_diff(old_keys, new_keys)
+  matches = lists.best_of(matches, by_phrases(old_keys, new_keys))
   if matches.any(kept => not lists.is_exact(kept)) {
     matches = lists.best_of(matches, by_diff(before, after))
   }
@@ -84,7 +90,7 @@ pub fn matches_of(before: [Text], after: [Text]) -> List<Match> {
 
 // Returns what the diff library finds. The lists' edges count as matches too, so that each real one
 // has two neighbors.
-fn by_diff(before: [Text], after: [Text]) -> List<Match> {
+pub fn by_diff(before: [Text], after: [Text]) -> List<Match> {
   claim result.size == 2 + diff.items(before, after).count(change => change is :same(_, _))
 
   var matches: List<Match> = [Match { before: -1, after: -1 }]
@@ -117,9 +123,14 @@ fn Lists.best_of(self, first: [Match], second: [Match]) -> List<Match> {
   best + first[start..]
 }
 
-// More matches are better, and then more in the same case.
-fn Lists.merit(self, matches: [Match]) -> (Int, Int) {
-  (matches.size, matches.count(kept => @is_exact(kept)))
+// More matches are better, then more in the same case, and then more that are in line.
+fn Lists.merit(self, matches: [Match]) -> (Int, Int, Int) {
+  var in_line = 0
+  for at in 1..matches.size {
+    if are_in_line(matches[at - 1], matches[at]) { in_line += 1 }
+  }
+
+  (matches.size, matches.count(kept => @is_exact(kept)), in_line)
 }
 
 // Case is ignored, or a change of case could match a word with a neighbor on another line.
@@ -140,16 +151,16 @@ fn line_up(edit matches: [Match], lists: Lists) {
     invariant lists.are_in_order(matches) and lists.are_as_alike(matches, old matches)
 
     (current, next) = (matches[at], matches[at + 1])
-    distance = min(next.before - current.before, next.after - current.after)
-    moved = Match { before: next.before - distance, after: next.after - distance }
+    step = distance(current, next)
+    moved = Match { before: next.before - step, after: next.after - step }
     if lists.allow_move(current, moved) { matches[at] = moved }
   }
 
   for at in 1..matches.size - 1 {
     (previous, current) = (matches[at - 1], matches[at])
-    distance = min(current.before - previous.before, current.after - previous.after)
-    moved = Match { before: previous.before + distance, after: previous.after + distance }
-    would_scatter = distance > 1 and are_in_line(current, matches[at + 1])
+    step = distance(previous, current)
+    moved = Match { before: previous.before + step, after: previous.after + step }
+    would_scatter = step > 1 and are_in_line(current, matches[at + 1])
     if not would_scatter and lists.allow_move(current, moved) { matches[at] = moved }
   }
 }
