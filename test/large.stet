@@ -14,6 +14,7 @@ const shapes: List<Text> = [
   "a.",
   "1..",
   "a@",
+  "a.com'",
   "a's",
   "'a",
   "'*",
