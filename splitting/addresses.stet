@@ -3,7 +3,7 @@
 import unicode
 import ../text/chars { is_apostrophe, is_word_char }
 import ./glyphs { Glyphs }
-import ./words { is_inner_mark }
+import ./words { is_inner_mark, word_end }
 
 // These limits are e-mail's and the DNS's own. They also keep splitting linear, since every word
 // looks ahead to see whether it starts an address.
@@ -81,7 +81,7 @@ fn host_end(glyphs: Glyphs, start: Size) -> Size {
 }
 
 // Returns the end of a link with no scheme and no www., such as example.com/about. With no path, a
-// host that could be ordinary words is left to the rules for those.
+// host is left to the rules for words, unless it's unmistakable and they would cut it.
 fn bare_link_end(glyphs: Glyphs, start: Size) -> Size? {
   end = host_end(glyphs, start)
   host = glyphs.chars.slice(start, end) else panic("a host is inside the text")
@@ -95,7 +95,8 @@ fn bare_link_end(glyphs: Glyphs, start: Size) -> Size? {
 
   // Only punycode puts -- in a host.
   if glyphs.is_one_of(start + last_dot + 1, end, unmistakable_domains) or has_double_hyphen(host) {
-    return if has_path { link_end(glyphs, start) } else { end }
+    if has_path { return link_end(glyphs, start) }
+    return if word_end(glyphs, start) is some(after_word) and after_word < end { end } else { none }
   }
 
   domain = host[last_dot + 1..]
