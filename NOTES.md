@@ -2,6 +2,8 @@
 
 ## Open questions about the spec
 - **Should `set_tokens` prefer a reading that drops whole lines?** Dropping the paragraph `The cat sat.` before `The dog ran.` gives `The\n\ndog ran.`, since the lists can't show which "The" went, and the first is kept. A user would see that as breaking rule 2, and it's common in real prose. Looking at the line breaks would mend it, but would be a second rule for ties, where one simple rule was asked for. For now the README gives it as a limit.
+- **Should a list of the same length be read as word-for-word replacements?** Swapping the words of `x of\nthe y` is now read as moving one of them, which shifts the line break by a word. Reading it the other way would garble the text between an insertion and a distant removal.
+- **Should callers be able to add abbreviations?** One that isn't listed, such as `Calif.` or `min.`, loses its period unless a comma or a semicolon follows.
 
 ## Rules that must always hold
 1. If I edit nothing, I get my text back exactly.

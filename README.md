@@ -70,7 +70,7 @@ In those rules:
 
 ## What's only tested
 - **Where a text is cut,** and so that decimals, abbreviations and addresses stay whole. Besides examples, these are drawn at random and put among drawn marks and words. NOTES.md says which forms count.
-- **The other marks:** which way straight quotation marks, dashes and symbols face, the curly marks that the proof leaves out, and what kind a mark such as `¿` or `。` is. These are rules of thumb, tested on examples.
+- **The other marks:** which way straight quotation marks, dashes and symbols face, the curly marks that the proof leaves out, and what kind a mark such as `¿` or `。` is. These are rules of thumb, tested on examples and on generated quotations and splices.
 - **Where a line break goes** next to an edit. Generated texts and edits are compared with a plain model, for this and the proved rules.
 - **Which tokens a whole list keeps.** Up to 500 changes, their number is compared with the most that could be kept. Generated lists are compared with the same edits made by position. So are varied documents of up to 2 MB in which a tool drops, replaces or adds a word all over (test/long_documents.stet), some with a long passage cut between two headings, even where no word is unique.
-- **Speed.** test/large.stet tries awkward texts of 2 MB.
+- **Speed.** test/large.stet tries awkward texts of 2 MB, and test/repeats.stet looks for short patterns that are slow when repeated.
