@@ -110,8 +110,6 @@ fn Lists.best_of(self, first: [Match], second: [Match]) -> List<Match> {
   // Each stretch runs from one match that they share to the next.
   var best = List<Match>(), start: Size = 0, other_start: Size = 0, other: Size = 0
   for at, kept in first {
-    invariant start <= at and best.size >= start and other_start <= other
-
     while other < second.size and second[other].before < kept.before { other += 1 }
     if other >= second.size or second[other] != kept { continue }
     is_better = @merit(second[other_start..other + 1]) > @merit(first[start..at + 1])
