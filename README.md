@@ -61,7 +61,7 @@ These hold for every text and every edit:
 - With any other list, either it counts just one run of tokens as inserted or removed, or at least as many tokens keep their place in the original as the diff library finds in both lists, ignoring case. That it finds all there are is only tested, and so is which of several equal tokens is kept.
 - The tokens that keep their place are always in the original's order.
 - An edit is refused just when its position or a token is bad, and then it changes nothing.
-- No index is out of range, and no sum overflows. A few assumptions, such as that the diff library's answer is in order, are checked at run time instead, and would panic.
+- No index is out of range, and no sum overflows. A few assumptions, such as that a whole list's matches are in order and of like tokens, are checked on every call instead, and would panic.
 
 In those rules:
 - The words are exactly the tokens with a letter or a digit, other than the endings `n't 's 'm 'd 'll 're 've`, in any case and with either apostrophe.
