@@ -46,6 +46,8 @@ Splitting and joining 1.4 MB of text takes about 0.2 s and 80 MB of memory, and 
 
 **A dropped passage can leave its own tokens in place of their equals just after it,** and its line breaks with them. Dropping the middle paragraph of `One.\n\nThe cat sat.\n\nThe dog ran.` gives `One.\n\nThe\n\ndog ran.` That happens when the two start alike, or when you also edit the first few tokens after it. To drop a passage, use `splice`.
 
+**Moved straight quotation marks can face the wrong way.** A list shows a move only as a removal and an insertion, so a `"` may be taken for another one, or be paired afresh.
+
 When more than 500 tokens are removed or added at once, with a replacement counting as two, the comparison takes shortcuts to stay fast. It can then count untouched tokens as edited, mainly when long passages are also cut from a text that keeps repeating a few phrases.
 
 ## What's proved

@@ -123,7 +123,7 @@ test "of equal neighbors, the last is the one that was dropped or added" {
   expect_as_by_position("\"Yes.\"\nWhy?\"", [(4, 4, "\"")])
 }
 
-// The README gives this as a limit, and NOTES.md asks whether it should stay.
+// The README gives this as a limit.
 test "a dropped passage that starts like the next one leaves its first token" {
   text = "One.\n\nThe cat sat.\n\nThe dog ran."
   expect handed_back(text, [(2, 6, "")]) == "One.\n\nThe\n\ndog ran."
