@@ -59,6 +59,7 @@ These hold for every text and every edit:
 - Everywhere else, there's no space after an opening mark or before a closing one. A word or a closing mark is kept apart from a word or an opening mark after it, unless that mark stands where the original had no space, as in `author(s)`.
 - `join(tokens)` follows the same rules, with one plain space wherever it puts any, and none at the ends.
 - `insert`, `remove`, `replace` and `splice` change just the tokens that they name, and replacing tokens with the same ones changes nothing.
+- A spliced token takes over from the one that it lands on. The one exception is a quotation mark that lands on another. It takes over just when the old and new runs have equally many quotation marks both before it and after it, or on either side if it's the same mark.
 - `set_tokens` leaves exactly the tokens that it's given. If inserting, removing or replacing one token makes that list, it has the same effect as that edit by position, taking the last of equal neighbors as the one added or dropped.
 - With any other list, either it counts just one run of tokens as inserted or removed, or at least as many tokens keep their place in the original as the diff library finds in both lists, ignoring case. That it finds all there are is only tested, and so is which of several equal tokens is kept.
 - The tokens that keep their place are always in the original's order.

@@ -11,7 +11,7 @@ must only panic explicitly
 
 import ./joining/align { Change, aligned, keeps_all_matches, single_change }
 import ./joining/entries {
-  Entry, are_entries_of, are_in_original_order, in_place_of, may_be_new_quote,
+  Entry, are_entries_of, are_in_original_order, in_place_of, slot_taken_over,
 }
 import ./joining/respace { respace }
 import ./joining/rules { is_fresh_spacing, is_respacing }
@@ -178,21 +178,16 @@ fn check_tokens(tokens: [Text]) fails EditError {
 }
 
 // Whether `tokens` have taken the place of those from `start` to `end`, while all the others keep
-// their slots in the original, and so their spacing. A new token can only have the slot of one that
-// it replaced.
+// their slots in the original, and so their spacing. Each new token has the slot that it takes
+// over.
 spec fn Prose.is_splice_of(self, before: Prose, start: Int, end: Int, tokens: [Text]) -> Bool {
   0 <= start <= end <= before.entries.size
     and @entries.size == before.entries.size - (end - start) + tokens.size
     and @tokens() == before.tokens()[..start] + tokens + before.tokens()[end..]
     and @entries[..start] == before.entries[..start]
     and @entries[start + tokens.size..] == before.entries[end..]
-    and (every entry in @entries[start..start + tokens.size] {
-      if start == end {
-        entry.slot is none
-      } else {
-        (entry.slot is none and may_be_new_quote(entry.token, end - start, tokens.size))
-          or any replaced in before.entries[start..end] { replaced.slot == entry.slot }
-      }
+    and (every at in 0..tokens.size {
+      @entries[start + at].slot == slot_taken_over(before.entries[start..end], tokens, at)
     })
     and identical(@original, before.original)
 }

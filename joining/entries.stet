@@ -38,13 +38,7 @@ pub fn kept_space(original: [Piece], left: Entry, right: Entry) -> Str? {
 pub fn in_place_of(replaced: [Entry], tokens: [Text]) -> List<Entry> {
   claim result.size == tokens.size
   claim every at, entry in result {
-    entry.token == tokens[at]
-      and if replaced.is_empty() {
-        entry.slot is none
-      } else {
-        entry.slot == replaced[min(at, replaced.size - 1)].slot
-          or (entry.slot is none and may_be_new_quote(entry.token, replaced.size, tokens.size))
-      }
+    entry.token == tokens[at] and entry.slot == slot_taken_over(replaced, tokens, at)
   }
 
   claim if replaced.map(entry => entry.token) == tokens { result == replaced }
@@ -64,28 +58,55 @@ pub fn in_place_of(replaced: [Entry], tokens: [Text]) -> List<Entry> {
   })
 }
 
-pub spec fn may_be_new_quote(token: Str, removed: Int, added: Int) -> Bool {
-  (removed > 1 or added > 1) and kind_of(token) == :quote
+// The slot that a spliced token gets. A quotation mark that lands on another takes over from it
+// just when they have equally many quotation marks on both sides, or on one side if they're the
+// same mark.
+pub spec fn slot_taken_over(replaced: [Entry], tokens: [Text], at: Int) -> Size? {
+  if replaced.size == 0 or not (0 <= at < tokens.size) { return none }
+  old_tokens = replaced.map(entry => entry.token)
+  old_at = min(at, replaced.size - 1)
+  agree_before = count_quotes(old_tokens[..old_at]) == count_quotes(tokens[..at])
+  agree_after = count_quotes(old_tokens[old_at + 1..]) == count_quotes(tokens[at + 1..])
+  takes_over = kind_of(old_tokens[old_at]) != :quote
+    or kind_of(tokens[at]) != :quote
+    or (agree_before and agree_after)
+    or (old_tokens[old_at] == tokens[at] and (agree_before or agree_after))
+  if takes_over { replaced[old_at].slot } else { none }
 }
+
+spec fn count_quotes(tokens: [Text]) -> Int { tokens.count(token => kind_of(token) == :quote) }
 
 // How many quotation marks a passage has on each side of one of them.
 data Rank { before: Int, after: Int }
 
 fn quote_ranks(tokens: [Text]) -> List<Rank?> {
   claim result.size == tokens.size
-  claim every at, rank in result {
-    if rank is some(Rank { before, after }) {
-      kind_of(tokens[at]) == :quote and if tokens.size == 1 { before == after == 0 }
+  claim every at, rank in result { is_rank_of(rank, tokens, at) }
+
+  are_quotes = tokens.map(token => kind_of(token) == :quote)
+  total = are_quotes.count(is_quote => is_quote)
+  var ranks = List<Rank?>(), before: Size = 0
+  for at, is_quote in are_quotes {
+    invariant ranks.size == at and before == count_quotes(tokens[..at])
+    invariant every done, rank in ranks { is_rank_of(rank, tokens, done) }
+
+    if is_quote {
+      ranks.push(Rank { before, after: total - 1 - before })
+      before += 1
+    } else {
+      ranks.push(none)
     }
   }
 
-  var quotes = List<Size>(), ranks = List<Rank?>.filled(tokens.size, none)
-  for at, token in tokens {
-    if kind_of(token) == :quote { quotes.push(at) }
-  }
-
-  for before, at in quotes { ranks[at] = Rank { before, after: quotes.size - 1 - before } }
   ranks
+}
+
+spec fn is_rank_of(rank: Rank?, tokens: [Text], at: Int) -> Bool {
+  if not (0 <= at < tokens.size) { return false }
+  Rank { before, after } = rank else return kind_of(tokens[at]) != :quote
+  kind_of(tokens[at]) == :quote
+    and before == count_quotes(tokens[..at])
+    and after == count_quotes(tokens[at + 1..])
 }
 
 // Whether a new quotation mark stands for an old one. If marks were added or dropped too, that's so
