@@ -61,7 +61,7 @@ These hold for every text and every edit:
 - `insert`, `remove`, `replace` and `splice` change just the tokens that they name, and replacing tokens with the same ones changes nothing.
 - A spliced token takes over from the one that it lands on. The one exception is a quotation mark that lands on another. It takes over just when the old and new runs have equally many quotation marks both before it and after it, or on either side if it's the same mark.
 - `set_tokens` leaves exactly the tokens that it's given. If inserting, removing or replacing one token makes that list, it has the same effect as that edit by position, taking the last of equal neighbors as the one added or dropped.
-- With any other list, either it counts just one run of tokens as inserted or removed, or at least as many tokens keep their place in the original as the diff library finds in both lists, ignoring case. That it finds all there are is only tested, and so is which of several equal tokens is kept.
+- With any other list, either it counts just one run of tokens as inserted or removed, or at least as many tokens keep their place in the original as the diff library finds in both lists, ignoring case. If they're no more than that, at least as many of them are in the same case. That it finds all there are is only tested, and so is which of several equal tokens is kept.
 - The tokens that keep their place are always in the original's order.
 - An edit is refused just when its position or a token is bad, and then it changes nothing.
 - No index is out of range, and no sum overflows. A few assumptions, such as that a whole list's matches are in order and of like tokens, are checked on every call instead, and would panic.

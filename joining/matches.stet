@@ -48,15 +48,47 @@ spec fn Lists.are_as_alike(self, matches: [Match], earlier: [Match]) -> Bool {
     and every at, kept in matches { @likeness(kept) >= @likeness(earlier[at]) }
 }
 
-// Whether the matches are of like tokens, in order, and at least as many as the diff library finds.
+// Whether the matches are of like tokens, in order, and at least as many as the diff library finds
+// when it ignores case. If they're no more than that, at least as many are in the same case.
 pub spec fn are_all_matches(matches: [Match], before: [Text], after: [Text]) -> Bool {
   changes = diff.items(
     before.map(token => unicode.fold_simple(token)),
     after.map(token => unicode.fold_simple(token)),
   )
-  matches.size >= changes.count(change => change is :same(_, _)) and every at, kept in matches {
-    (at == 0 or (matches[at - 1].before < kept.before and matches[at - 1].after < kept.after))
-      and likeness(before, after, kept.before, kept.after) > 0
+  found = changes.count(change => change is :same(_, _))
+  matches.size >= found
+    and (if matches.size == found {
+      kept_in_same_case(matches, before, after) >= found_in_same_case(changes, before, after)
+    })
+    and every at, kept in matches {
+      (at == 0 or (matches[at - 1].before < kept.before and matches[at - 1].after < kept.after))
+        and likeness(before, after, kept.before, kept.after) > 0
+    }
+}
+
+spec fn kept_in_same_case(matches: [Match], before: [Text], after: [Text]) -> Int {
+  matches.count(kept => likeness(before, after, kept.before, kept.after) == 2)
+}
+
+spec fn found_in_same_case(changes: [diff.ItemChange], before: [Text], after: [Text]) -> Int {
+  changes.count(change => {
+    change is :same(old_at, new_at) and likeness(before, after, old_at, new_at) == 2
+  })
+}
+
+spec fn Lists.count_exact(self, matches: [Match]) -> Int { matches.count(kept => @is_exact(kept)) }
+
+// Whether there are more matches than `others`, or as many with at least as many in the same case.
+spec fn Lists.are_as_good(self, matches: [Match], others: [Match]) -> Bool {
+  matches.size > others.size
+    or (matches.size == others.size and @count_exact(matches) >= @count_exact(others))
+}
+
+// Whether the matches are just the pairs that a diff calls the same.
+spec fn are_found(matches: [Match], changes: [diff.ItemChange]) -> Bool {
+  found = changes.filter(change => change is :same(_, _))
+  matches.size == found.size and every at, kept in matches {
+    found[at] is :same(old_at, new_at) and kept.before == old_at and kept.after == new_at
   }
 }
 
@@ -69,6 +101,10 @@ pub fn matches_of(before: [Text], after: [Text]) -> List<Match> {
   prove old_keys == before.map(token => unicode.fold_simple(token))
   prove new_keys == after.map(token => unicode.fold_simple(token))
   var matches = by_diff(old_keys, new_keys)
+  spec changes = diff.items(old_keys, new_keys)
+  spec plain = matches
+  proof exact_as_found(lists, plain[1..plain.size - 1], changes)
+  prove lists.count_exact(plain) == 2 + lists.count_exact(plain[1..plain.size - 1])
   matches = lists.best_of(matches, by_phrases(old_keys, new_keys))
   if matches.any(kept => not lists.is_exact(kept)) {
     matches = lists.best_of(matches, by_diff(before, after))
@@ -85,16 +121,46 @@ pub fn matches_of(before: [Text], after: [Text]) -> List<Match> {
   keep_pairs(edit matches, lists, "\"")
   keep_pairs(edit matches, lists, "'")
   prove lists.are_as_alike(matches, found)
+  prove lists.are_as_good(found, plain)
+  prove lists.count_exact(found) <= 2 + lists.count_exact(found[1..found.size - 1])
+  proof exact_ones_stay(lists, matches[1..matches.size - 1], found[1..found.size - 1])
   matches[1..matches.size - 1]
+}
+
+proof fn exact_as_found(lists: Lists, matches: [Match], changes: [diff.ItemChange]) {
+  require are_found(matches, changes)
+  claim lists.count_exact(matches) >= found_in_same_case(changes, lists.before, lists.after)
+
+  if changes.last() is some(last) {
+    rest = if last is :same(_, _) { matches[..matches.size - 1] } else { matches }
+    exact_as_found(lists, rest, changes[..changes.size - 1])
+  }
+}
+
+proof fn exact_ones_stay(lists: Lists, matches: [Match], earlier: [Match]) {
+  require lists.are_as_alike(matches, earlier)
+  require every kept in earlier { lists.likeness(kept) > 0 }
+  claim kept_in_same_case(matches, lists.before, lists.after) >= lists.count_exact(earlier)
+
+  if matches.size > 0 {
+    exact_ones_stay(lists, matches[..matches.size - 1], earlier[..earlier.size - 1])
+  }
 }
 
 // Returns what the diff library finds. The lists' edges count as matches too, so that each real one
 // has two neighbors.
 pub fn by_diff(before: [Text], after: [Text]) -> List<Match> {
   claim result.size == 2 + diff.items(before, after).count(change => change is :same(_, _))
+  claim are_found(result[1..result.size - 1], diff.items(before, after))
+  claim result[0] == Match { before: -1, after: -1 }
+  claim result[result.size - 1] == Match { before: before.size, after: after.size }
 
   var matches: List<Match> = [Match { before: -1, after: -1 }]
-  for change in diff.items(before, after) {
+  changes = diff.items(before, after)
+  for done, change in changes {
+    invariant matches.size >= 1 and matches[0] == Match { before: -1, after: -1 }
+    invariant are_found(matches[1..], changes[..done])
+
     if change is :same(old_at, new_at) { matches.push(Match { before: old_at, after: new_at }) }
   }
 
@@ -105,11 +171,13 @@ fn Lists.is_exact(self, kept: Match) -> Bool { @before.get(kept.before) == @afte
 
 // Takes `first`, except for the stretches where `second` parts from it and does better.
 fn Lists.best_of(self, first: [Match], second: [Match]) -> List<Match> {
-  claim result.size >= first.size
+  claim @are_as_good(result, first)
 
   // Each stretch runs from one match that they share to the next.
   var best = List<Match>(), start: Size = 0, other_start: Size = 0, other: Size = 0
   for at, kept in first {
+    invariant start <= at and other_start <= other and @are_as_good(best, first[..start])
+
     while other < second.size and second[other].before < kept.before { other += 1 }
     if other >= second.size or second[other] != kept { continue }
     is_better = @merit(second[other_start..other + 1]) > @merit(first[start..at + 1])
