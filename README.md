@@ -28,6 +28,7 @@ fn main() {
 | `prose.splice(start, end, tokens)` | Replaces the tokens from `start` up to, but not including, `end`. |
 | `prose.set_tokens(tokens)` | Takes a whole new list, and works out the edits by comparing it with the old one. |
 | `prose.join()` | Returns the text. |
+| `prose.spaces()` | Returns the whitespace that joining would put before each token, and then at the end. Use it to find lines and paragraphs. |
 | `join(tokens)` | Joins tokens that have no original text. |
 
 An edit fails with an `EditError` if its position is out of range, or a token is empty or contains whitespace. NOTES.md has the finer rules, for quotation marks, dashes and line breaks.
@@ -54,7 +55,7 @@ When more than 500 tokens are removed or added at once, with a replacement count
 These hold for every text and every edit:
 - Splitting a text and joining it, with no edits, gives that text exactly.
 - No token is empty or contains whitespace.
-- The joined text is the tokens, in order, with only whitespace around them.
+- The joined text is the tokens, in order, with only whitespace around them, and `spaces` returns just that whitespace.
 - Two unedited tokens that were neighbors keep the whitespace between them, and the whitespace at the ends of the text stays.
 - Everywhere else, there's no space after an opening mark or before a closing one. A word or a closing mark is kept apart from a word or an opening mark after it, unless that mark stands where the original had no space, as in `author(s)`.
 - `join(tokens)` follows the same rules, with one plain space wherever it puts any, and none at the ends.

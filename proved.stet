@@ -1,11 +1,24 @@
 // Laws about several calls. The package's users can't import this file.
-import ./text/spaced { is_token }
+import ./text/spaced { Piece, is_token, spelled }
 import ./wordsplit
 
 pub fn unedited_text_comes_back(text: Str) -> Text {
   claim result == text
 
   wordsplit.split(text).join()
+}
+
+pub fn spaces_are_those_of_the_text(prose: wordsplit.Prose) -> ProofOnly<Bool> {
+  claim result
+
+  (text, tokens, spaces) = (prose.join(), prose.tokens(), prose.spaces())
+  proof_only(
+    any pieces: List<Piece> {
+      text == spelled(pieces) + spaces[tokens.size].bytes
+        and pieces.map(piece => piece.token) == tokens
+        and pieces.map(piece => piece.space) == spaces[..tokens.size]
+    }
+  )
 }
 
 // Inserting, removing or replacing one token has the same effect by position as in a whole list.

@@ -154,6 +154,14 @@ pub fn Prose.join(self) -> Text {
   respace(@original, @entries).text()
 }
 
+// Returns the whitespace that `join` would put before each token, and last what it would put at the
+// end, so there's one more of these than there are tokens.
+pub fn Prose.spaces(self) -> List<Text> {
+  claim result.size == @size() + 1
+
+  respace(@original, @entries).spaces()
+}
+
 // Joins tokens that have no original text, so that all of their spacing is decided afresh.
 pub fn join(tokens: [Text]) -> Text fails EditError {
   claim succeeds == every token in tokens { is_token(token) }

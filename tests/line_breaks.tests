@@ -48,3 +48,12 @@ test "a line break gives way if it could only move into unedited text" {
 test "a line break before an unedited closing mark isn't repeated" {
   expect replaced("a\n) b", 2, "x") == "a\n) x"
 }
+
+test "the whitespace reads as joining would put it" {
+  var prose = wordsplit.split(" a  b\nc\n")
+  expect prose.spaces() == [" ", "  ", "\n", "\n"]
+  prose.replace(2, ".")
+  expect prose.spaces() == [" ", "  ", "", "\n"]
+  prose.splice(0, 3, [])
+  expect prose.spaces() == [" \n"]
+}

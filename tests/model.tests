@@ -77,6 +77,7 @@ test "edits follow the rules" (numbers: List<u8>, steps: List<Step>) {
     expect prose.tokens() == model.map(modeled => modeled.token)
     joined = prose.join()
     gaps = gaps_of(joined, prose.tokens())
+    expect prose.spaces() == gaps
     expect joined.count("\n") <= text.count("\n")
 
     for at in 1..model.size {

@@ -28,6 +28,9 @@ pub fn Spaced.head(self) -> Str {
   if @pieces.is_empty() { "" } else { @pieces[0].space }
 }
 
+// The whitespace before each token, and then the tail.
+pub fn Spaced.spaces(self) -> List<Text> { @pieces.map(piece => piece.space) + [@tail] }
+
 pub spec fn spelled(pieces: [Piece]) -> [u8] {
   pieces.flat_map(piece => piece.space.bytes + piece.token.bytes)
 }
