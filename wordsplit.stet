@@ -9,6 +9,9 @@ pub module
 
 must only panic explicitly
 
+import ./batches/clashes { first_clash }
+import ./batches/edits as batch_edits { is_in_range }
+import ./batches/order { arranged, parts_of }
 import ./joining/align { Change, aligned, keeps_all_matches, single_change }
 import ./joining/entries {
   Entry, are_entries_of, are_in_original_order, in_place_of, slot_taken_over,
@@ -33,6 +36,23 @@ EditError is Shown {
       :out_of_range => "the position is outside the tokens"
       :empty_token => "a token can't be empty"
       :whitespace_in_token(token) => "the token \"{token}\" contains whitespace"
+    }
+  }
+}
+
+// One edit of a batch, for `Prose.apply`. It's `:splice(start, end, tokens)`.
+pub type Edit = batch_edits.Edit
+
+// Why a batch was refused. `index` is the number, from 0, of the first edit that's bad, or that
+// clashes with itself or an earlier one.
+pub data BatchError { index: Size, reason: Reason }
+pub type Reason = bad(EditError) | clash
+
+BatchError is Shown {
+  fn text(self) -> Text {
+    match @reason {
+      :bad(error) => "edit {@index}: {error}"
+      :clash => "edit {@index}: it clashes with itself or an earlier edit"
     }
   }
 }
@@ -117,6 +137,13 @@ pub fn Prose.replace(edit self, at: Int, token: Str) fails EditError {
   @splice(at, at + 1, [token])
 }
 
+// Makes many edits at once, or none if any is refused. Every position counts in the tokens as they
+// stood before the batch.
+pub fn Prose.apply(edit self, edits: [Edit]) fails BatchError {
+  check_batch(edits, @size())
+  @entries = arranged(@entries, parts_of(edits, @size()))
+}
+
 // Takes a whole new list of tokens, such as what a tool made of `tokens()`, and works out the edits
 // by comparing the two lists. Of equal neighbors, the last counts as the one added or dropped.
 pub fn Prose.set_tokens(edit self, tokens: [Text]) fails EditError {
@@ -183,6 +210,28 @@ fn check_tokens(tokens: [Text]) fails EditError {
     if token.is_empty() { fail :empty_token }
     if token.chars.any(c => c.is_space()) { fail :whitespace_in_token(token) }
   }
+}
+
+fn check_batch(edits: [Edit], size: Size) fails BatchError {
+  for index, change in edits {
+    check_edit(change, size) catch error {
+      check_clashes(edits[..index], size)
+      fail BatchError { index, reason: :bad(error) }
+    }
+  }
+
+  check_clashes(edits, size)
+}
+
+fn check_edit(change: Edit, size: Size) fails EditError {
+  if not is_in_range(change, size) { fail :out_of_range }
+  if change is :splice(_, _, tokens) { check_tokens(tokens) }
+}
+
+fn check_clashes(edits: [Edit], size: Size) fails BatchError {
+  proved require every change in edits { is_in_range(change, size) }
+
+  if first_clash(edits, size) is some(index) { fail BatchError { index, reason: :clash } }
 }
 
 // Whether `tokens` have taken the place of those from `start` to `end`, while all the others keep

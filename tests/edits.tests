@@ -1,4 +1,4 @@
-// Helpers that split a text, make one edit and join it again.
+// Helpers that split a text, make one edit or one batch, and join it again.
 import wordsplit
 
 pub fn spliced(text: Str, start: Int, end: Int, tokens: [Text]) -> Text {
@@ -22,5 +22,11 @@ pub fn removed(text: Str, at: Int) -> Text {
 pub fn replaced(text: Str, at: Int, token: Str) -> Text {
   var prose = wordsplit.split(text)
   prose.replace(at, token)
+  prose.join()
+}
+
+pub fn applied(text: Str, edits: [wordsplit.Edit]) -> Text {
+  var prose = wordsplit.split(text)
+  prose.apply(edits)
   prose.join()
 }

@@ -1,0 +1,34 @@
+// The edits of a batch, and which positions each one concerns.
+//
+// A gap is a position between tokens. Gap 0 is before the first token, and gap 1 is after it.
+
+// Each edit takes the run of tokens from `start` up to, but not including, `end`.
+pub type Edit = splice(start: Int, end: Int, tokens: List<Text>)
+
+pub data Run { start: Int, end: Int }
+
+// What arrives at one gap does so in this order.
+pub type Turn = before_token | in_place
+
+pub data Destination { gap: Int, turn: Turn }
+
+pub fn run_of(change: Edit) -> Run {
+  match change {
+    :splice(start, end, _) => Run { start, end }
+  }
+}
+
+// Whether an edit's positions are all in a list of `size` tokens.
+pub fn is_in_range(change: Edit, size: Int) -> Bool {
+  Run { start, end } = run_of(change)
+  0 <= start <= end <= size
+}
+
+// Returns where an edit puts its tokens, or none if it does nothing.
+pub fn destination_of(change: Edit) -> Destination? {
+  match change {
+    :splice(start, end, _) if start < end => Destination { gap: start, turn: :in_place }
+    :splice(_, _, []) => none
+    :splice(gap, _, _) => Destination { gap, turn: :before_token }
+  }
+}

@@ -1,0 +1,45 @@
+// Puts the tokens in the order that a batch asks for.
+
+import ../joining/entries { Entry, in_place_of }
+import ./edits { Edit, Run, Turn, destination_of, is_in_range, run_of }
+
+// A token that the batch leaves where it is, or an edit's tokens.
+pub type Part = untouched(Size) | edited(Edit)
+
+// Returns what a batch makes of `size` tokens, from the text's start to its end.
+pub fn parts_of(edits: [Edit], size: Size) -> List<Part> {
+  proved require every change in edits { is_in_range(change, size) }
+
+  var arrivals = List.filled(size + 1, List<Edit>()), is_taken = List.filled(size, false)
+  for change in edits {
+    Run { start, end } = run_of(change)
+    is_taken[start..end].fill(true)
+    if destination_of(change) is some(destination) { arrivals[destination.gap].push(change) }
+  }
+
+  var parts = List<Part>()
+  for gap, arriving in arrivals {
+    for turn in Turn.all {
+      for change in arriving {
+        if destination_of(change)?.turn == turn { parts.push(:edited(change)) }
+      }
+    }
+
+    if gap < size and not is_taken[gap] { parts.push(:untouched(gap)) }
+  }
+
+  parts
+}
+
+pub fn arranged(entries: [Entry], parts: [Part]) -> List<Entry> {
+  var arranged = List<Entry>()
+  for part in parts {
+    match part {
+      :untouched(at) => arranged.push(entries[at])
+      :edited(:splice(start, end, tokens)) =>
+        arranged.append(in_place_of(entries[start..end], tokens))
+    }
+  }
+
+  arranged
+}
