@@ -10,7 +10,7 @@ const words: List<Text> = ["cats", "Dr.", "é", "3.5"]
 const opening: List<Text> = ["(", "[", "¿"]
 const closing: List<Text> = [")", ".", ",", "!", "n't", "'s"]
 const others: List<Text> = ["\"", "'", "“", "’", "—", "*", "$", "..."]
-const new_tokens = words + opening + closing + others
+pub const new_tokens = words + opening + closing + others
 
 type Step = insert(u8, u8) | remove(u8) | replace(u8, u8) | splice(u8, u8, List<u8>)
 
@@ -18,8 +18,8 @@ type Step = insert(u8, u8) | remove(u8) | replace(u8, u8) | splice(u8, u8, List<
 data Modeled { token: Text, origin: Int? }
 
 fn list_of(items: Str) -> List<Text> { items.split('|').map(item => copy item) }
-fn pick(choices: [Text], number: u8) -> Text { choices[Int(number) % choices.size] }
-fn prose_of(numbers: [u8]) -> Text { numbers.map(number => pick(fragments, number)).join("") }
+pub fn pick(choices: [Text], number: u8) -> Text { choices[Int(number) % choices.size] }
+pub fn prose_of(numbers: [u8]) -> Text { numbers.map(number => pick(fragments, number)).join("") }
 
 // Returns the whitespace before each token and after the last, and expects nothing else in `text`.
 fn gaps_of(text: Str, tokens: [Text]) -> List<Text> {
