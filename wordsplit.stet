@@ -16,6 +16,7 @@ import ./joining/align { Change, aligned, keeps_all_matches, single_change }
 import ./joining/entries {
   Entry, are_entries_of, are_in_original_order, in_place_of, slot_taken_over,
 }
+import ./joining/line_breaks { Space }
 import ./joining/respace { respace }
 import ./joining/rules { is_fresh_spacing, is_respacing }
 import ./splitting/split as splitting
@@ -23,7 +24,7 @@ import ./text/spaced { Spaced, is_token, spelled }
 
 // A text that has been split into tokens. It remembers the original, so that spacing is decided
 // afresh only next to an edit.
-pub type Prose { original: Spaced, entries: List<Entry> }
+pub type Prose { original: Spaced, layout: List<Space>, entries: List<Entry> }
   claim are_entries_of(@entries, @original.pieces)
   claim are_in_original_order(@entries)
 
@@ -66,9 +67,12 @@ pub fn split(text: Str) -> Prose {
   }
 
   original = splitting.split(text)
-  entries =
-    List.filled_by(original.pieces.size, at => Entry { token: original.pieces[at].token, slot: at })
-  Prose { original, entries }
+  layout: List<Space> = List.filled_by(original.pieces.size, at => some(at))
+  entries = List.filled_by(original.pieces.size, at => {
+    Entry { token: original.pieces[at].token, slot: at, place: at }
+  })
+
+  Prose { original, layout, entries }
 }
 
 // The number of tokens.
@@ -178,7 +182,7 @@ pub fn Prose.join(self) -> Text {
       and is_respacing(spaced, @original, @entries)
   }
 
-  respace(@original, @entries).text()
+  respace(@original, @layout, @entries).text()
 }
 
 // Returns the whitespace that `join` would put before each token, and last what it would put at the
@@ -186,7 +190,7 @@ pub fn Prose.join(self) -> Text {
 pub fn Prose.spaces(self) -> List<Text> {
   claim result.size == @size() + 1
 
-  respace(@original, @entries).spaces()
+  respace(@original, @layout, @entries).spaces()
 }
 
 // Joins tokens that have no original text, so that all of their spacing is decided afresh.

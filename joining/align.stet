@@ -62,7 +62,7 @@ pub fn aligned(entries: [Entry], tokens: [Text]) -> List<Entry> {
     }
 
     aligned.append(in_place_of(entries[done..before], tokens[aligned.size..after]))
-    aligned.push(Entry { token: tokens[after], slot: entries[before].slot })
+    aligned.push(entries[before].with_token(tokens[after]))
     done = before + 1
   }
 

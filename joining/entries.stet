@@ -4,8 +4,8 @@ import ../text/spaced { Piece, is_token }
 import ./marks { kind_of }
 
 // `slot` is the position of the original token that this one is, or that it replaced. A token that
-// was inserted has none.
-pub data Entry { token: Text, slot: Size? }
+// was inserted has none. `place` says which line it's on (see line_breaks.stet).
+pub data Entry { token: Text, slot: Size? = none, place: Size? = none }
 
 pub spec fn are_entries_of(entries: [Entry], original: [Piece]) -> Bool {
   every entry in entries {
@@ -43,7 +43,7 @@ pub fn in_place_of(replaced: [Entry], tokens: [Text]) -> List<Entry> {
 
   claim if replaced.map(entry => entry.token) == tokens { result == replaced }
 
-  if replaced.is_empty() { return tokens.map(token => Entry { token, slot: none }) }
+  if replaced.is_empty() { return tokens.map(token => Entry { token }) }
   (old_ranks, new_ranks) = (quote_ranks(replaced.map(entry => entry.token)), quote_ranks(tokens))
   List.filled_by(tokens.size, at => {
     old_at = min(at, replaced.size - 1)
@@ -54,9 +54,12 @@ pub fn in_place_of(replaced: [Entry], tokens: [Text]) -> List<Entry> {
         new_rank,
         is_same_mark: replaced[old_at].token == tokens[at],
       )
-    Entry { token: tokens[at], slot: if is_new_quote { none } else { replaced[old_at].slot } }
+    if is_new_quote { Entry { token: tokens[at] } } else { replaced[old_at].with_token(tokens[at]) }
   })
 }
+
+// Returns the entry for a token that takes over from this one.
+pub fn Entry.with_token(self, token: Str) -> Entry { Entry { token, slot: @slot, place: @place } }
 
 // The slot that a spliced token gets. A quotation mark that lands on another takes over from it
 // just when they have equally many quotation marks on both sides, or on one side if they're the

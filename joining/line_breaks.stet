@@ -1,17 +1,21 @@
 // Keeps the original's lines and paragraphs where there's an edit beside a line break.
 //
-// Each token is given a place, which is the position of the original token whose line it belongs
-// on. Places never decrease, so each line break falls between one pair of tokens at most.
+// A layout is a row of places, which at first are those of the original tokens. Each token is given
+// a place on the line that it belongs on. Places never decrease, so each line break falls between
+// one pair of tokens at most.
 
 import ../text/spaced { Piece }
 import ./entries { Entry, kept_space }
 import ./marks { Cling }
 
-pub fn places(original: [Piece], entries: [Entry], clings: [Cling]) -> List<Size> {
+// The position of the original token whose whitespace comes before a place, if any does.
+pub type Space = Size?
+
+pub fn places(original: [Piece], layout: [Space], entries: [Entry], clings: [Cling]) -> List<Size> {
   require clings.size == entries.size
   claim result.size == entries.size
 
-  var places = starting_places(original.size, entries, clings)
+  var places = starting_places(layout.size, entries, clings)
 
   // A line break moves past a mark that has to cling across it, but never into unedited text.
   for at in 1..entries.size {
@@ -29,19 +33,19 @@ pub fn places(original: [Piece], entries: [Entry], clings: [Cling]) -> List<Size
   places
 }
 
-fn starting_places(slot_count: Size, entries: [Entry], clings: [Cling]) -> List<Size> {
+fn starting_places(place_count: Size, entries: [Entry], clings: [Cling]) -> List<Size> {
   require clings.size == entries.size
   claim result.size == entries.size
 
   var places = List<Size>.filled(entries.size, 0), previous = -1, run_start: Size = 0
   for at in 0..=entries.size {
-    next = if at == entries.size { slot_count } else { entries[at].slot else continue }
+    next = if at == entries.size { place_count } else { entries[at].place else continue }
 
-    // The tokens from `run_start` to `at` were inserted between the slots `previous` and `next`.
+    // The tokens from `run_start` to `at` were inserted between the places `previous` and `next`.
     for inserted in run_start..at {
       places[inserted] = if next - previous > 1 {
         min(previous + 1 + (inserted - run_start), next - 1)  // It stands in for a removed token.
-      } else if previous >= 0 and (next == slot_count or clings[run_start].to_left) {
+      } else if previous >= 0 and (next == place_count or clings[run_start].to_left) {
         previous
       } else {
         next
@@ -58,25 +62,31 @@ fn starting_places(slot_count: Size, entries: [Entry], clings: [Cling]) -> List<
   places
 }
 
-// Of the original spaces between two places, returns the one with the most line breaks, if any has
-// one. The last wins a tie, since it has the indentation of what follows.
-pub fn line_break(original: [Piece], left: Size, right: Size) -> Str? {
-  claim if result is some(space) {
-    space != "" and any piece in original { piece.space == space }
-  }
-
+// Of the spaces between two places, returns the one with the most line breaks, if any has one.
+pub fn line_break(original: [Piece], layout: [Space], left: Size, right: Size) -> Space {
   if right <= left { return none }
-  between = original.slice(left + 1, right + 1) else panic("a place is in the original")
-  var widest: Str? = none, most = 1
-  for piece in between {
-    count = count_line_breaks(piece.space)
+  widest(original, layout.slice(left + 1, right + 1) else panic("a place is in the layout"))
+}
+
+// The last wins a tie, since it has the indentation of what follows.
+fn widest(original: [Piece], spaces: [Space]) -> Space {
+  claim if result is some(at) { at < original.size and original[at].space != "" }
+
+  var widest: Space = none, most = 1
+  for space in spaces {
+    count = breaks_in(original, space)
     if count >= most {
-      widest = piece.space
+      widest = space
       most = count
     }
   }
 
   widest
+}
+
+pub fn breaks_in(original: [Piece], space: Space) -> Int {
+  at = space else return 0
+  count_line_breaks((original.get(at) else panic("a space is in the original")).space)
 }
 
 pub fn count_line_breaks(space: Str) -> Int {

@@ -3,23 +3,27 @@
 import ../text/spaced { Piece, Spaced }
 import ./clings { clings_of }
 import ./entries { Entry, are_entries_of, kept_space }
-import ./line_breaks
+import ./line_breaks { Space }
 import ./marks { Cling }
 import ./rules { is_respacing }
 
-pub fn respace(original: Spaced, entries: [Entry]) -> Spaced {
+pub fn respace(original: Spaced, layout: [Space], entries: [Entry]) -> Spaced {
   proved require are_entries_of(entries, original.pieces)
   claim is_respacing(result, original, entries)
 
   clings = clings_of(original.pieces, entries)
-  places = line_breaks.places(original.pieces, entries, clings)
+  places = line_breaks.places(original.pieces, layout, entries, clings)
   pieces = List.filled_by(entries.size, at => {
     space = if at == 0 {
       original.head()
     } else {
       kept_space(original.pieces, entries[at - 1], entries[at]) else {
-        line_break = line_breaks.line_break(original.pieces, places[at - 1], places[at])
-        fresh_space(clings[at - 1], line_break, clings[at])
+        line_break = line_breaks.line_break(original.pieces, layout, places[at - 1], places[at])
+        fresh_space(
+          clings[at - 1],
+          line_break.map(slot => original.pieces[slot].space[..]),
+          clings[at],
+        )
       }
     }
 
