@@ -11,6 +11,7 @@ must only panic explicitly
 
 import ./batches/clashes { first_clash }
 import ./batches/edits as batch_edits { is_in_range }
+import ./batches/moves { rearranged }
 import ./batches/order { arranged, parts_of }
 import ./joining/align { Change, aligned, keeps_all_matches, single_change }
 import ./joining/entries {
@@ -26,7 +27,9 @@ import ./text/spaced { Spaced, is_token, spelled }
 // afresh only next to an edit.
 pub type Prose { original: Spaced, layout: List<Space>, entries: List<Entry> }
   claim are_entries_of(@entries, @original.pieces)
-  claim are_in_original_order(@entries)
+  claim every pub method except [apply] {
+    if are_in_original_order(old @entries) { are_in_original_order(@entries) }
+  }
 
 // Why an edit was refused. A refused edit changes nothing.
 pub type EditError = out_of_range | empty_token | whitespace_in_token(Text)
@@ -41,7 +44,9 @@ EditError is Shown {
   }
 }
 
-// One edit of a batch, for `Prose.apply`. It's `:splice(start, end, tokens)`.
+// One edit of a batch, for `Prose.apply`. It's `:splice(start, end, tokens)`,
+// `:move_before(start, end, token)` or `:move_after(start, end, token)`, where `token` is a
+// position.
 pub type Edit = batch_edits.Edit
 
 // Why a batch was refused. `index` is the number, from 0, of the first edit that's bad, or that
@@ -145,7 +150,12 @@ pub fn Prose.replace(edit self, at: Int, token: Str) fails EditError {
 // stood before the batch.
 pub fn Prose.apply(edit self, edits: [Edit]) fails BatchError {
   check_batch(edits, @size())
-  @entries = arranged(@entries, parts_of(edits, @size()))
+  parts = parts_of(edits, @size())
+  if parts.any(part => part.move() is not none) {
+    @entries = rearranged(@original.pieces, edit @layout, @entries, parts)
+  } else {
+    @entries = arranged(@entries, parts)
+  }
 }
 
 // Takes a whole new list of tokens, such as what a tool made of `tokens()`, and works out the edits

@@ -1,10 +1,22 @@
 // Puts the tokens in the order that a batch asks for.
 
 import ../joining/entries { Entry, in_place_of }
-import ./edits { Edit, Run, Turn, destination_of, is_in_range, run_of }
+import ./edits { Edit, Move, Run, Turn, destination_of, is_in_range, move_of, run_of }
 
 // A token that the batch leaves where it is, or an edit's tokens.
 pub type Part = untouched(Size) | edited(Edit)
+
+// The old tokens that a part has, or replaces.
+pub fn Part.run(self) -> Run {
+  match self {
+    :untouched(at) => Run { start: at, end: at + 1 }
+    :edited(change) => run_of(change)
+  }
+}
+
+pub fn Part.move(self) -> Move? {
+  if self is :edited(change) { move_of(change) } else { none }
+}
 
 // Returns what a batch makes of `size` tokens, from the text's start to its end.
 pub fn parts_of(edits: [Edit], size: Size) -> List<Part> {
@@ -34,10 +46,11 @@ pub fn parts_of(edits: [Edit], size: Size) -> List<Part> {
 pub fn arranged(entries: [Entry], parts: [Part]) -> List<Entry> {
   var arranged = List<Entry>()
   for part in parts {
-    match part {
-      :untouched(at) => arranged.push(entries[at])
-      :edited(:splice(start, end, tokens)) =>
-        arranged.append(in_place_of(entries[start..end], tokens))
+    Run { start, end } = part.run()
+    if part is :edited(:splice(_, _, tokens)) {
+      arranged.append(in_place_of(entries[start..end], tokens))
+    } else {
+      arranged.extend(entries[start..end])
     }
   }
 

@@ -47,6 +47,19 @@ test "edits clash if they share a token, or one inserts inside the other" {
   expect_refusal([:splice(0, 1, ["We"]), :splice(0, 1, ["We"])], 1, :clash)
 }
 
+test "a move clashes if it lands inside a run, even its own" {
+  expect_refusal([:move_before(1, 3, 2)], 0, :clash)
+  expect_refusal([:move_after(1, 3, 1)], 0, :clash)
+  expect_refusal([:splice(1, 3, []), :move_after(0, 1, 1)], 1, :clash)
+  expect_refusal([:move_after(1, 3, 4), :move_before(2, 3, 0)], 1, :clash)
+}
+
+test "a move needs a token to go by, even if it's empty" {
+  expect_refusal([:move_before(0, 1, 5)], 0, :bad(:out_of_range))
+  (end, outside) = (each(0, 1), each(-1, 5, Int.min_value(), Int.max_value()))
+  expect_refusal([:move_after(0, end, outside)], 0, :bad(:out_of_range))
+}
+
 test "the error names the first edit that's at fault" {
   spaced: Reason = :bad(:whitespace_in_token("a b"))
   expect_refusal([:splice(0, 1, ["I"]), :splice(0, 0, ["a b"]), :splice(4, 6, [])], 1, spaced)

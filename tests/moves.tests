@@ -1,0 +1,70 @@
+import wordsplit { Edit }
+import ./edits { applied }
+
+test "an empty move does nothing, even inside another edit" {
+  expect applied("a  b\nc", [:move_before(1, 1, 0), :move_after(3, 3, 0)]) == "a  b\nc"
+  expect applied("a  b  c  d", [:splice(0, 2, []), :move_after(1, 1, 0)]) == "c  d"
+}
+
+test "a passage joins the line of the token that was named" {
+  expect applied("x  y a\nb", [:move_after(0, 2, 2)]) == "a x  y\nb"
+  expect applied("x  y a\nb", [:move_before(0, 2, 3)]) == "a\nx  y b"
+  expect applied(" a b, c\n", [:move_after(2, 4, 0)]) == " a, c b\n"
+  expect applied(" a b, c\n", [:move_before(3, 4, 0)]) == " c a b,\n"
+}
+
+test "a passage takes its line breaks along, and leaves a gap as a removal would" {
+  expect applied("a b\n  c d e", [:move_after(1, 3, 4)]) == "a\n  d e b\n  c"
+  expect applied("a b\n\nc d", [:move_after(1, 2, 3)]) == "a\n\nc d b"
+}
+
+test "a destination stays where it was, though its token is moved or removed" {
+  text = "One. Two.\n\nThree. Four."
+  expect applied(text, [:move_after(2, 4, 7), :move_after(6, 8, 3)]) == "One. Four.\n\nThree. Two."
+  expect applied(text, [:splice(4, 6, []), :move_before(0, 2, 4)]) == "Two.\n\nOne. Four."
+}
+
+test "at one place, passages put after a token come first, and a replacement last" {
+  edits: List<Edit> = [
+    :splice(1, 2, ["B"]),
+    :move_before(2, 3, 1),
+    :splice(1, 1, ["new"]),
+    :move_after(5, 6, 0),
+    :move_before(3, 4, 1),
+    :move_after(4, 5, 0),
+  ]
+  expect applied("a\nb w x y z", edits) == "a z y\nw new x B"
+}
+
+test "quotation marks face as they did" {
+  expect applied(`A "big" dog.`, [:move_before(1, 2, 4), :move_after(3, 4, 4)]) == `A big "dog".`
+}
+
+test "a bracket only goes on touching its own word" {
+  expect applied("the author(s) book", [:move_after(2, 5, 5)]) == "the author book (s)"
+}
+
+test "an edited passage takes along the spacing that it had by then" {
+  var prose = wordsplit.split("so a\nb c d")
+  prose.apply([:splice(2, 3, [","]), :splice(4, 4, ["new"])])
+  expect prose.join() == "so a,\nc new d"
+  prose.apply([:move_after(2, 5, 5)])
+  expect prose.join() == "so a\nd,\nc new"
+}
+
+test "a word takes the line of one that was removed, whatever was moved since" {
+  var prose = wordsplit.split("Dear Bob\n\nHello there")
+  prose.apply([:splice(1, 2, []), :move_before(3, 4, 2)])
+  prose.insert(1, "Ann")
+  expect prose.join() == "Dear Ann\n\nthere Hello"
+}
+
+test "a word takes the line of one that's moved away, but only in the same batch" {
+  text = "Dear Bob\n\nHello"
+  expect applied(text, [:move_after(1, 2, 2), :splice(1, 1, ["Ann"])]) == "Dear Ann\n\nHello Bob"
+
+  var prose = wordsplit.split(text)
+  prose.apply([:move_after(1, 2, 2)])
+  prose.insert(1, "Oh")
+  expect prose.join() == "Dear\n\nOh Hello Bob"
+}
