@@ -10,6 +10,7 @@ import ../joining/settle { settle }
 import ../text/spaced { Piece }
 import ./edits { Move, Run }
 import ./order { Part, arranged }
+import ./whole_lines { break_line, parting_of }
 
 // Makes a batch that has moves in it.
 pub fn rearranged(
@@ -19,10 +20,26 @@ pub fn rearranged(
   parts: [Part],
 ) -> List<Entry> {
   places = settle(original, edit layout, edit entries, clings_of(original, entries), Set())
-  vacated = make_room(edit layout, edit entries, places, parts)
+  partings = parts.map(part => parting_of(original, layout, places, try part.move()))
+  vacated = make_room(edit layout, edit entries, places, parts, partings)
 
   var moved = arranged(entries, parts)
-  _ = settle(original, edit layout, edit moved, clings_of(original, moved), vacated)
+  clings = clings_of(original, moved)
+  new_places = settle(original, edit layout, edit moved, clings, vacated)
+
+  // Something else that arrived at the same gap may have joined a whole line at its far end.
+  var start = 0
+  for index, part in parts {
+    end = start + part.size()
+    if partings[index] is some(parting) {
+      for gap in [start, end] {
+        break_line(original, edit layout, moved, clings, new_places, gap, parting)
+      }
+    }
+
+    start = end
+  }
+
   moved
 }
 
@@ -33,17 +50,19 @@ fn make_room(
   edit entries: [Entry],
   places: [Size],
   parts: [Part],
+  partings: [Space],
 ) -> Set<Size> {
   var wider = List<Space>(), shifted = List<Size>()  // `shifted` has each old place's new number.
-  for part in parts {
+  for index, part in parts {
     Run { start, end } = part.run()
     var shift = wider.size - shifted.size
     if part.move() is some(Move { token, is_after, .. }) {
       copy_places(layout, edit wider, edit shifted, up_to: places[token] + Int(is_after))
       shift = wider.size - places[start]
 
-      // A passage that's put before a token takes the line break before it.
-      wider.push(if is_after { none } else { layout[places[token]].take() })
+      // A passage that's put before a token takes over the space before it.
+      parting = partings[index]
+      wider.push(if is_after { parting } else { replace(edit layout[places[token]], parting) })
       wider.extend(layout[places[start] + 1..places[end - 1] + 1])
     }
 

@@ -14,6 +14,11 @@ pub fn Part.run(self) -> Run {
   }
 }
 
+// How many tokens a part puts in the new text.
+pub fn Part.size(self) -> Int {
+  if self is :edited(:splice(_, _, tokens)) { tokens.size } else { @run().end - @run().start }
+}
+
 pub fn Part.move(self) -> Move? {
   if self is :edited(change) { move_of(change) } else { none }
 }
