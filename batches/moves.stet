@@ -19,7 +19,12 @@ pub fn rearranged(
   take entries: List<Entry>,
   parts: [Part],
 ) -> List<Entry> {
-  places = settle(original, edit layout, edit entries, clings_of(original, entries), Set())
+  old_clings = clings_of(original, entries)
+  for Move { start, end, .. } in parts.filter_map(part => part.move()) {
+    for at in start..end { entries[at].facing = old_clings[at] }
+  }
+
+  places = settle(original, edit layout, edit entries, old_clings, Set())
   partings = parts.map(part => parting_of(original, layout, places, try part.move()))
   vacated = make_room(edit layout, edit entries, places, parts, partings)
 

@@ -33,9 +33,11 @@ pub fn clings_of(original: [Piece], entries: [Entry]) -> List<Cling> {
     }
     :closing => :left
     :quote => quotes[at]
-    :dash | :currency | :trailing | :symbol => match inherited_habit(habits, entries, kinds, at) {
-      some(habit) => touching(habit.leans_left, habit.leans_right)
-      none => usual_cling(entries, at, kinds[at])
+    :dash | :currency | :trailing | :symbol => entries[at].facing else {
+      match inherited_habit(habits, entries, kinds, at) {
+        some(habit) => touching(habit.leans_left, habit.leans_right)
+        none => usual_cling(entries, at, kinds[at])
+      }
     }
   })
 }

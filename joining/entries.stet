@@ -1,11 +1,12 @@
 // The tokens as the user has edited them, and how they relate to the original text.
 
 import ../text/spaced { Piece, is_token }
-import ./marks { kind_of }
+import ./marks { Cling, kind_of }
 
 // `slot` is the position of the original token that this one is, or that it replaced. A token that
-// was inserted has none. `place` says which line it's on (see line_breaks.stet).
-pub data Entry { token: Text, slot: Size? = none, place: Size? = none }
+// was inserted has none. `place` says which line it's on (see line_breaks.stet). A token that was
+// moved has the `facing` that it had then, since its new neighbors might suggest another.
+pub data Entry { token: Text, slot: Size? = none, place: Size? = none, facing: Cling? = none }
 
 pub spec fn are_entries_of(entries: [Entry], original: [Piece]) -> Bool {
   every entry in entries {
@@ -54,12 +55,16 @@ pub fn in_place_of(replaced: [Entry], tokens: [Text]) -> List<Entry> {
         new_rank,
         is_same_mark: replaced[old_at].token == tokens[at],
       )
-    if is_new_quote { Entry { token: tokens[at] } } else { replaced[old_at].with_token(tokens[at]) }
+    if is_new_quote { return Entry { token: tokens[at] } }
+    entry = replaced[old_at].with_token(tokens[at])
+    if at == old_at { entry } else { Entry { ..entry, facing: none } }
   })
 }
 
 // Returns the entry for a token that takes over from this one.
-pub fn Entry.with_token(self, token: Str) -> Entry { Entry { token, slot: @slot, place: @place } }
+pub fn Entry.with_token(self, token: Str) -> Entry {
+  Entry { token, slot: @slot, place: @place, facing: if token == @token { @facing } else { none } }
+}
 
 // The slot that a spliced token gets. A quotation mark that lands on another takes over from it
 // just when they have equally many quotation marks on both sides, or on one side if they're the

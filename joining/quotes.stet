@@ -1,7 +1,8 @@
 // Works out which quotation marks open and which close.
 //
-// Most are settled one by one: by the original's spacing, by their shape or by their neighbors. The
-// straight ones that are left take turns to open and to close.
+// Most are settled one by one: by how they faced when they were moved, by the original's spacing,
+// by their shape or by their neighbors. The straight ones that are left take turns to open and to
+// close.
 
 import unicode
 import ../text/spaced { Piece }
@@ -24,7 +25,7 @@ pub fn quote_clings(
   claim follow_shapes(result, original, entries, kinds, habits)
 
   var clings = List.filled_by(entries.size, at => if kinds[at] == :quote {
-    settled_cling(original, entries, kinds, habits, at)
+    entries[at].facing else settled_cling(original, entries, kinds, habits, at)
   } else {
     Cling.neither
   })

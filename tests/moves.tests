@@ -40,6 +40,31 @@ test "quotation marks face as they did" {
   expect applied(`A "big" dog.`, [:move_before(1, 2, 4), :move_after(3, 4, 4)]) == `A big "dog".`
 }
 
+test "so do marks that only their neighbors had settled" {
+  var prose = wordsplit.split("a b c d")
+  prose.apply([:splice(2, 2, ["\""]), :splice(3, 3, ["\""])])
+  prose.apply([:move_after(4, 5, 0)])
+  expect prose.join() == `a" b "c d`
+
+  prose = wordsplit.split("pay 5 or ten")
+  prose.insert(1, "$")
+  prose.apply([:move_before(1, 2, 4)])
+  expect prose.join() == "pay 5 or $ten"
+}
+
+test "a moved mark keeps its side through later edits, but doesn't pass it on to a new one" {
+  var prose = wordsplit.split(`so "Wait—" he said`)
+  prose.apply([:move_before(4, 5, 1)])
+  expect prose.join() == `so" "Wait— he said`
+  prose.set_tokens(["oh", "\"", "\"", "Wait", "—", "she", "said"])
+  expect prose.join() == `oh" "Wait— she said`
+
+  prose = wordsplit.split(`"a b c`)
+  prose.apply([:move_after(0, 1, 1)])
+  prose.splice(1, 2, ["\"", "x", "\""])
+  expect prose.join() == `a "x" b c`
+}
+
 test "a bracket only goes on touching its own word" {
   expect applied("the author(s) book", [:move_after(2, 5, 5)]) == "the author book (s)"
 }
