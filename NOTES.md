@@ -52,6 +52,7 @@ Batches:
 
 Moves:
 - A passage takes its inner spacing and line breaks along, and its marks face as they did. The place that it left is spaced as after a removal.
+- A straight quotation mark that stays behind, and that only pairing can settle, takes turns with the marks in their new order.
 - It joins the line of the token that was named, with marks clinging as usual.
 - Whole lines stay whole when put before a line's first token or after its last. They're parted from that token by whichever of their bordering spaces had fewer line breaks, the later on a tie. The whitespace at the text's ends doesn't count, and stays put.
 - That space also parts them from anything else that the batch would put on their first or last line, unless a mark has to cling there.

@@ -22,7 +22,7 @@ pub fn pick(choices: [Text], number: u8) -> Text { choices[Int(number) % choices
 pub fn prose_of(numbers: [u8]) -> Text { numbers.map(number => pick(fragments, number)).join("") }
 
 // Returns the whitespace before each token and after the last, and expects nothing else in `text`.
-fn gaps_of(text: Str, tokens: [Text]) -> List<Text> {
+pub fn gaps_of(text: Str, tokens: [Text]) -> List<Text> {
   var gaps = List<Text>(), rest = text
   for token in tokens {
     expect not token.is_empty() and not token.chars.any(c => c.is_space())

@@ -24,6 +24,13 @@ test "a destination stays where it was, though its token is moved or removed" {
   expect applied(text, [:splice(4, 6, []), :move_before(0, 2, 4)]) == "Two.\n\nOne. Four."
 }
 
+test "a passage can go by one of its own tokens, which stays where it was" {
+  var prose = wordsplit.split("a\n\nb c\nd")
+  prose.apply([:splice(1, 3, ["x", "y"])])
+  prose.apply([each(Edit.move_before(1, 3, 1), Edit.move_after(1, 3, 2))])
+  expect prose.join() == "a\n\nx y\nd"
+}
+
 test "at one place, passages put after a token come first, and a replacement last" {
   edits: List<Edit> = [
     :splice(1, 2, ["B"]),
@@ -63,6 +70,10 @@ test "a moved mark keeps its side through later edits, but doesn't pass it on to
   prose.apply([:move_after(0, 1, 1)])
   prose.splice(1, 2, ["\"", "x", "\""])
   expect prose.join() == `a "x" b c`
+}
+
+test "a mark that only pairing can settle pairs with those that were moved too" {
+  expect applied(`so cats"cats*"[`, [:move_before(1, 5, 0)]) == `cats"cats*so"[`
 }
 
 test "a bracket only goes on touching its own word" {
