@@ -26,6 +26,7 @@ fn main() {
 | `prose.insert(at, token)` | Inserts a token before the one at `at`, or at the end. |
 | `prose.remove(at)`, `prose.replace(at, token)` | Remove or replace one token. |
 | `prose.splice(start, end, tokens)` | Replaces the tokens from `start` up to, but not including, `end`. |
+| `prose.apply(edits)` | Makes a batch of splices and moves at once. |
 | `prose.set_tokens(tokens)` | Takes a whole new list, and works out the edits by comparing it with the old one. |
 | `prose.join()` | Returns the text. |
 | `prose.spaces()` | Returns the whitespace that joining would put before each token, and then at the end. Use it to find lines and paragraphs. |
@@ -33,21 +34,45 @@ fn main() {
 
 An edit fails with an `EditError` if its position is out of range, or a token is empty or contains whitespace. NOTES.md has the finer rules, for quotation marks, dashes and line breaks.
 
-An edit that changes the number of tokens moves all the later ones, so to make many edits in a long text, build a list and call `set_tokens` once. demo/main.stet does that, to spell out the contractions in its standard input:
+Splitting and joining 1.4 MB of text takes about 0.2 s and 90 MB of memory, and both grow in proportion.
+
+## Many edits at once, and moves
+A single edit that changes the number of tokens shifts all the later ones, and a whole list leaves the package guessing. So to make many edits, or to cut or reorder passages, put them in a batch. Every position in it counts in the tokens as they stood before, and its time grows with the text plus the batch.
+
+```stet
+import local/wordsplit
+
+fn main() {
+  var prose = wordsplit.split("Shop:\n\n- eggs\n- milk\n- tea\n\nDone.\n")
+  prose.apply([:move_before(6, 8, 2), :splice(5, 6, ["oat", "milk"])])
+  Console.print(prose.join())  // Shop:\n\n- tea\n- eggs\n- oat milk\n\nDone.\n
+}
+```
+
+| `Edit` | What it does |
+|-|-|
+| `:splice(start, end, tokens)` | Replaces the tokens from `start` up to, but not including, `end`. |
+| `:move_before(start, end, token)`, `:move_after(start, end, token)` | Put that run before or after the token at the position `token`, or where that token was. |
+
+At one place, passages put after a token come first, then insertions and passages put before a token, both groups in the batch's order, and last whatever replaces a run starting there.
+
+A moved passage takes its inner spacing and line breaks along, and joins the line of the token that you named. But whole lines stay whole if you put them before a line's first token or after its last, unless a mark has to cling across that line break.
+
+Two edits clash if their runs share a token, or one inserts or lands strictly inside the other's run, or a move lands inside its own. A batch with a clash, a bad position or a bad token changes nothing, and fails with a `BatchError`. Its `index` is the number, from 0, of the first edit that's bad or that clashes with itself or an earlier one. Its `reason` is `:clash`, or `:bad` with an `EditError`.
+
+demo/main.stet uses a batch to spell out the contractions in its standard input:
 
     stet build demo/main.stet -o tmp/demo
     echo "I'm really sorry, but we don't." | tmp/demo    # I am sorry, but we do not.
-
-Splitting and joining 1.4 MB of text takes about 0.2 s and 80 MB of memory, and both grow in proportion.
 
 ## What a whole list can't show
 `set_tokens` has only the two lists to go by. It takes as many tokens as it can to be unedited, and those keep their spacing before, between and after your edits.
 
 **Where the lists can't settle which of equal neighbors you added or dropped, it's taken to be the last.** So dropping either `the` from `in the\nthe end` gives `in the\nend`. The same goes for a repeated phrase, and for a lone `"` beside another: one that you supply at the end of `"Wait.`, just before `"Why?"`, lands after the mark that opens `"Why?"`. To mean the first, edit by position. Adding or dropping both marks of a quotation does show which they were, unless the mark before or after them was edited too.
 
-**A dropped passage can leave its own tokens in place of their equals just after it,** and its line breaks with them. Dropping the middle paragraph of `One.\n\nThe cat sat.\n\nThe dog ran.` gives `One.\n\nThe\n\ndog ran.` That happens when the two start alike, or when you also edit the first few tokens after it. To drop a passage, use `splice`.
+**A dropped passage can leave its own tokens in place of their equals just after it,** and its line breaks with them. Dropping the middle paragraph of `One.\n\nThe cat sat.\n\nThe dog ran.` gives `One.\n\nThe\n\ndog ran.` That happens when the two start alike, or when you also edit the first few tokens after it. To drop passages, use a batch.
 
-**Moved straight quotation marks can face the wrong way.** A list shows a move only as a removal and an insertion, so a `"` may be taken for another one, or be paired afresh.
+**Moved straight quotation marks can face the wrong way.** A list shows a move only as a removal and an insertion, so a `"` may be taken for another one, or be paired afresh. To move one, use a batch.
 
 When more than 500 tokens are removed or added at once, with a replacement counting as two, the comparison takes shortcuts to stay fast. It can then count untouched tokens as edited, mainly when long passages are also cut from a text that keeps repeating a few phrases.
 

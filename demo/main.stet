@@ -25,14 +25,17 @@ const fillers: List<Text> = ["really", "basically"]
 data NotUtf8 {}
 
 fn formal(text: Str) -> Text {
-  var prose = wordsplit.split(text), edited = List<Text>()
+  var prose = wordsplit.split(text), edits = List<wordsplit.Edit>()
   for at, token in prose.tokens() {
-    if fillers.has(token) { continue }
     words = if prose.get(at + 1) == "n't" { before_not } else { spelled_out }
-    edited.push(words.get(token) else token)
+    if fillers.has(token) {
+      edits.push(:splice(at, at + 1, []))
+    } else if words.get(token) is some(word) {
+      edits.push(:splice(at, at + 1, [word]))
+    }
   }
 
-  prose.set_tokens(edited)
+  prose.apply(edits)
   prose.join()
 }
 
