@@ -13,6 +13,7 @@ import ./batches/clashes { first_clash }
 import ./batches/edits as batch_edits { is_in_range }
 import ./batches/moves { rearranged }
 import ./batches/order { arranged, parts_of }
+import ./batches/rules as batch_rules { is_good }
 import ./joining/align { Change, aligned, keeps_all_matches, single_change }
 import ./joining/entries {
   Entry, are_entries_of, are_in_original_order, in_place_of, slot_taken_over,
@@ -227,6 +228,10 @@ fn check_tokens(tokens: [Text]) fails EditError {
 }
 
 fn check_batch(edits: [Edit], size: Size) fails BatchError {
+  claim if succeeds {
+    every change in edits { is_good(change, size) }
+  }
+
   for index, change in edits {
     check_edit(change, size) catch error {
       check_clashes(edits[..index], size)
@@ -238,6 +243,8 @@ fn check_batch(edits: [Edit], size: Size) fails BatchError {
 }
 
 fn check_edit(change: Edit, size: Size) fails EditError {
+  claim succeeds == is_good(change, size)
+
   if not is_in_range(change, size) { fail :out_of_range }
   if change is :splice(_, _, tokens) { check_tokens(tokens) }
 }

@@ -4,12 +4,14 @@
 // it leaves is spaced just as after a removal.
 
 import ../joining/clings { clings_of }
-import ../joining/entries { Entry }
+import ../joining/entries { Entry, are_entries_of, differ_only_in_places }
 import ../joining/line_breaks { Space }
-import ../joining/settle { settle }
+import ../joining/marks { Cling }
+import ../joining/rules { may_cling }
+import ../joining/settle { are_settled, settle }
 import ../text/spaced { Piece }
 import ./edits { Move, Run }
-import ./order { Part, arranged }
+import ./order { Part, are_parts_of, arranged }
 import ./whole_lines { break_line, parting_of }
 
 // Makes a batch that has moves in it.
@@ -19,11 +21,11 @@ pub fn rearranged(
   take entries: List<Entry>,
   parts: [Part],
 ) -> List<Entry> {
-  old_clings = clings_of(original, entries)
-  for Move { start, end, .. } in parts.filter_map(part => part.move()) {
-    for at in start..end { entries[at].facing = old_clings[at] }
-  }
+  proved require are_entries_of(entries, original) and are_parts_of(parts, entries.size)
+  claim are_entries_of(result, original)
 
+  old_clings = clings_of(original, entries)
+  keep_facings(original, edit entries, old_clings, parts)
   places = settle(original, edit layout, edit entries, old_clings, Set())
   partings = parts.map(part => parting_of(original, layout, places, try part.move()))
   vacated = make_room(edit layout, edit entries, places, parts, partings)
@@ -33,9 +35,9 @@ pub fn rearranged(
   new_places = settle(original, edit layout, edit moved, clings, vacated)
 
   // Something else that arrived at the same gap may have joined a whole line at its far end.
-  var start = 0
+  var start: Size = 0
   for index, part in parts {
-    end = start + part.size()
+    end = Size.of(start + part.size()) else panic("a part is in the new text")
     if partings[index] is some(parting) {
       for gap in [start, end] {
         break_line(original, edit layout, moved, clings, new_places, gap, parting)
@@ -48,6 +50,18 @@ pub fn rearranged(
   moved
 }
 
+fn keep_facings(original: [Piece], edit entries: [Entry], clings: [Cling], parts: [Part]) {
+  proved require are_entries_of(entries, original) and are_parts_of(parts, entries.size)
+  proved require clings.size == entries.size
+  proved require every at, entry in entries { may_cling(original, entry, clings[at]) }
+  claim are_entries_of(entries, original)
+
+  for part in parts {
+    Move { start, end, .. } = part.move() else continue
+    for at in start..end { entries[at].facing = clings[at] }
+  }
+}
+
 // Adds places for the passages, and gives each entry the one that it's about to have. Returns the
 // places that the passages leave.
 fn make_room(
@@ -57,6 +71,10 @@ fn make_room(
   parts: [Part],
   partings: [Space],
 ) -> Set<Size> {
+  proved require places.size == entries.size and are_settled(places, layout.size)
+  proved require partings.size == parts.size and are_parts_of(parts, entries.size)
+  claim differ_only_in_places(entries, old entries)
+
   var wider = List<Space>(), shifted = List<Size>()  // `shifted` has each old place's new number.
   for index, part in parts {
     Run { start, end } = part.run()
@@ -78,7 +96,8 @@ fn make_room(
   layout = wider
 
   var vacated = Set<Size>()
-  for Move { start, end, .. } in parts.filter_map(part => part.move()) {
+  for part in parts {
+    Move { start, end, .. } = part.move() else continue
     vacated.extend(shifted[places[start]..places[end - 1] + 1])
   }
 
@@ -86,6 +105,10 @@ fn make_room(
 }
 
 fn copy_places(layout: [Space], edit wider: List<Space>, edit shifted: List<Size>, up_to: Int) {
+  proved require up_to <= layout.size
+  claim shifted.size == max(old shifted.size, up_to)
+  claim wider.size - shifted.size == old wider.size - old shifted.size
+
   for place in shifted.size..up_to {
     shifted.push(wider.size)
     wider.push(layout[place])

@@ -4,12 +4,15 @@
 import ../joining/entries { Entry, kept_space }
 import ../joining/line_breaks { Space, breaks_in, line_break }
 import ../joining/marks { Cling }
+import ../joining/settle { are_settled }
 import ../text/spaced { Piece }
 import ./edits { Move }
 
 // Returns the space that parts a passage from the token that it's put beside, or none if it joins
 // that token's line.
 pub fn parting_of(original: [Piece], layout: [Space], places: [Size], move: Move) -> Space {
+  proved require 0 <= move.token < places.size
+
   Move { start, end, token, is_after } = move
   are_edges = [start, end, token + Int(is_after)].all(gap => {
     gap == 0 or gap == places.size or break_at(original, layout, places, gap) is not none
@@ -33,6 +36,9 @@ pub fn break_line(
   gap: Int,
   space: Space,
 ) {
+  proved require clings.size == places.size == entries.size and are_settled(places, layout.size)
+  claim layout.size == old layout.size
+
   if not (0 < gap < entries.size) or break_at(original, layout, places, gap) is not none { return }
   if clings[gap - 1].pulls_right or clings[gap].pulls_left { return }
   if kept_space(original, entries[gap - 1], entries[gap]) is none { layout[places[gap]] = space }

@@ -1,6 +1,6 @@
 // Finds the edits that turned one list of tokens into another.
 
-import ./entries { Entry, are_in_original_order, in_place_of }
+import ./entries { Entry, are_in_original_order, comes_from, in_place_of }
 import ./matches { Match, are_all_matches, matches_of }
 
 // From `start` on, `removed` old tokens give way to `added` new ones.
@@ -42,10 +42,7 @@ spec fn keeps_slots(after: [Entry], before: [Entry], matches: [Match]) -> Bool {
 // that differs counts as a replacement.
 pub fn aligned(entries: [Entry], tokens: [Text]) -> List<Entry> {
   claim result.size == tokens.size
-  claim every at, entry in result {
-    entry.token == tokens[at]
-      and (entry.slot is none or any known in entries { known.slot == entry.slot })
-  }
+  claim every at, entry in result { entry.token == tokens[at] and comes_from(entry, entries) }
 
   claim if are_in_original_order(entries) { are_in_original_order(result) }
   claim keeps_all_matches(result, entries)

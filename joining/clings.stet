@@ -2,24 +2,16 @@
 
 import unicode
 import ../text/spaced { Piece }
-import ./entries { Entry }
+import ./entries { Entry, are_entries_of }
 import ./habits { Habit, habits_of, inherited_habit }
 import ./marks { Cling, Kind, first_char, kind_of }
 import ./quotes { quote_clings }
-import ./rules { closes, opens, touches }
+import ./rules { may_cling }
 
 pub fn clings_of(original: [Piece], entries: [Entry]) -> List<Cling> {
+  proved require are_entries_of(entries, original)
   claim result.size == entries.size
-  claim every at, entry in entries {
-    (if kind_of(entry.token) == :word { result[at] == :neither })
-      and (if closes(original, entry) { result[at] == :left })
-      and if opens(original, entry) {
-        result[at] == :right
-          or (result[at] == :right_touching_left
-            and entry.slot is some(slot)
-            and touches(original, slot))
-      }
-  }
+  claim every at, entry in entries { may_cling(original, entry, result[at]) }
 
   habits = habits_of(original)
   kinds = entries.map(entry => kind_of(entry.token))

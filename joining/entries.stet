@@ -2,6 +2,7 @@
 
 import ../text/spaced { Piece, is_token }
 import ./marks { Cling, kind_of }
+import ./rules { may_cling }
 
 // `slot` is the position of the original token that this one is, or that it replaced. A token that
 // was inserted has none. `place` says which line it's on (see line_breaks.stet). A token that was
@@ -10,7 +11,22 @@ pub data Entry { token: Text, slot: Size? = none, place: Size? = none, facing: C
 
 pub spec fn are_entries_of(entries: [Entry], original: [Piece]) -> Bool {
   every entry in entries {
-    is_token(entry.token) and if entry.slot is some(slot) { slot < original.size }
+    is_token(entry.token)
+      and (if entry.slot is some(slot) { slot < original.size })
+      and if entry.facing is some(cling) { may_cling(original, entry, cling) }
+  }
+}
+
+// Whether an entry is one of `known`, or else has no facing, and no slot but one of theirs.
+pub spec fn comes_from(entry: Entry, known: [Entry]) -> Bool {
+  known.has(entry)
+    or (entry.facing is none
+      and (entry.slot is none or any other in known { other.slot == entry.slot }))
+}
+
+pub spec fn differ_only_in_places(a: [Entry], b: [Entry]) -> Bool {
+  a.size == b.size and every at, entry in a {
+    entry.token == b[at].token and entry.slot == b[at].slot and entry.facing == b[at].facing
   }
 }
 
@@ -42,6 +58,7 @@ pub fn in_place_of(replaced: [Entry], tokens: [Text]) -> List<Entry> {
     entry.token == tokens[at] and entry.slot == slot_taken_over(replaced, tokens, at)
   }
 
+  claim every entry in result { comes_from(entry, replaced) }
   claim if replaced.map(entry => entry.token) == tokens { result == replaced }
 
   if replaced.is_empty() { return tokens.map(token => Entry { token }) }

@@ -51,6 +51,7 @@ pub fn quote_clings(
   clings
 }
 
+// Whether each mark faces as it did when it was moved, or else as its shape says.
 pub spec fn follow_shapes(
   clings: [Cling],
   original: [Piece],
@@ -59,8 +60,9 @@ pub spec fn follow_shapes(
   habits: [Habit],
 ) -> Bool {
   clings.size == entries.size == kinds.size and every at, entry in entries {
-    if kinds[at] == :quote and shape_cling(original, entry, habits) is some(cling) {
-      clings[at] == cling
+    if kinds[at] == :quote
+        and (entry.facing else shape_cling(original, entry, habits)) is some(cling) {
+      cling == :neither or clings[at] == cling
     }
   }
 }

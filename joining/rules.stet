@@ -2,7 +2,7 @@
 
 import ../text/spaced { Piece, Spaced }
 import ./entries { Entry }
-import ./marks { is_closing_quote, is_opening_quote, kind_of }
+import ./marks { Cling, is_closing_quote, is_opening_quote, kind_of }
 
 // Whether `spaced` has exactly the entries' tokens, and its whitespace follows the rules.
 pub spec fn is_respacing(spaced: Spaced, original: Spaced, entries: [Entry]) -> Bool {
@@ -64,6 +64,16 @@ spec fn is_well_spaced(original: [Piece], left: Entry, space: Str, right: Entry)
       or (opens(original, right) and not (right.slot is some(slot) and touches(original, slot)))
     if ends_apart and starts_apart { space != "" }
   }
+}
+
+// Whether a token may cling in this way.
+pub spec fn may_cling(original: [Piece], entry: Entry, cling: Cling) -> Bool {
+  (if kind_of(entry.token) == :word { cling == :neither })
+    and (if closes(original, entry) { cling == :left })
+    and if opens(original, entry) {
+      cling == :right
+        or (cling == :right_touching_left and entry.slot is some(slot) and touches(original, slot))
+    }
 }
 
 // A curly quotation mark goes by its shape, unless it's unedited and may have faced the other way,
