@@ -13,7 +13,7 @@ import ./batches/clashes { first_clash }
 import ./batches/edits as batch_edits { is_in_range }
 import ./batches/moves { rearranged }
 import ./batches/order { arranged, parts_of }
-import ./batches/rules as batch_rules { is_good }
+import ./batches/rules as batch_rules { is_at_fault, is_good }
 import ./joining/align { Change, aligned, keeps_all_matches, single_change }
 import ./joining/entries {
   Entry, are_entries_of, are_in_original_order, in_place_of, slot_taken_over,
@@ -150,6 +150,10 @@ pub fn Prose.replace(edit self, at: Int, token: Str) fails EditError {
 // Makes many edits at once, or none if any is refused. Every position counts in the tokens as they
 // stood before the batch.
 pub fn Prose.apply(edit self, edits: [Edit]) fails BatchError {
+  claim succeeds == every index in 0..edits.size { not is_at_fault(edits, index, old @size()) }
+  claim if fails BatchError { index, reason } { is_first_fault(edits, old @size(), index, reason) }
+  claim if fails { identical(self, old self) }
+
   check_batch(edits, @size())
   parts = parts_of(edits, @size())
   if parts.any(part => part.move() is not none) {
@@ -253,6 +257,12 @@ fn check_clashes(edits: [Edit], size: Size) fails BatchError {
   proved require every change in edits { is_in_range(change, size) }
 
   if first_clash(edits, size) is some(index) { fail BatchError { index, reason: :clash } }
+}
+
+spec fn is_first_fault(edits: [Edit], size: Int, index: Int, reason: Reason) -> Bool {
+  is_at_fault(edits, index, size)
+    and (every earlier in 0..index { not is_at_fault(edits, earlier, size) })
+    and (reason is :clash) == is_good(edits[index], size)
 }
 
 // Whether `tokens` have taken the place of those from `start` to `end`, while all the others keep

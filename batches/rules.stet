@@ -22,3 +22,50 @@ pub spec fn is_good(change: Edit, size: Int) -> Bool {
     :move_before(_, _, token) | :move_after(_, _, token) => 0 <= token < size
   }
 }
+
+// Whether an edit is bad, or clashes with itself or an earlier one.
+pub spec fn is_at_fault(edits: [Edit], index: Int, size: Int) -> Bool {
+  0 <= index < edits.size
+    and (not is_good(edits[index], size) or clashes(edits[index], edits[..index]))
+}
+
+pub spec fn clashes(change: Edit, earlier: [Edit]) -> Bool {
+  lands_inside(change, change) or any other in earlier {
+    max(start_of(change), start_of(other)) < min(end_of(change), end_of(other))
+      or lands_inside(change, other)
+      or lands_inside(other, change)
+  }
+}
+
+spec fn lands_inside(change: Edit, other: Edit) -> Bool {
+  (is_put_after(change) or is_put_before(change))
+    and start_of(other) < gap_of(change) < end_of(other)
+}
+
+pub spec fn takes(change: Edit, at: Int) -> Bool { start_of(change) <= at < end_of(change) }
+
+pub spec fn is_put_after(change: Edit) -> Bool {
+  change is :move_after(start, end, _) and start < end
+}
+
+// An insertion counts as being put before a token.
+pub spec fn is_put_before(change: Edit) -> Bool {
+  (change is :move_before(start, end, _) and start < end)
+    or (change is :splice(from, to, tokens) and from == to and tokens.size > 0)
+}
+
+pub spec fn is_replacement(change: Edit) -> Bool {
+  change is :splice(start, end, _) and start < end
+}
+
+pub spec fn gap_of(change: Edit) -> Int {
+  match change {
+    :splice(gap, _, _) | :move_before(_, _, gap) => gap
+    :move_after(_, _, token) => token + 1
+  }
+}
+
+pub spec fn arrives_at(change: Edit, gap: Int) -> Bool {
+  gap_of(change) == gap
+    and (is_put_after(change) or is_put_before(change) or is_replacement(change))
+}
