@@ -88,9 +88,11 @@ These hold for every text and every edit:
 - A spliced token takes over from the one that it lands on. The one exception is a quotation mark that lands on another. It takes over just when the old and new runs have equally many quotation marks both before it and after it, or on either side if it's the same mark.
 - `set_tokens` leaves exactly the tokens that it's given. If inserting, removing or replacing one token makes that list, it has the same effect as that edit by position, taking the last of equal neighbors as the one added or dropped.
 - With any other list, either it counts just one run of tokens as inserted or removed, or at least as many tokens keep their place in the original as the diff library finds in both lists, ignoring case. If they're no more than that, at least as many of them are in the same case. That it finds all there are is only tested, and so is which of several equal tokens is kept.
-- The tokens that keep their place are always in the original's order.
+- Single edits and whole lists never put the tokens that keep their place out of the original's order.
+- A batch leaves exactly the tokens that it names, in the order given above. Those that it moves or leaves alone don't become edited, so unedited neighbors keep their spacing inside a moved passage, and get it back when they meet again. Each of its splices takes over from the old tokens just as `splice` does.
+- A batch is refused just when an edit is bad or clashes, and then it changes nothing. The error has the number of the first such edit, and says whether it's bad or clashes.
 - An edit is refused just when its position or a token is bad, and then it changes nothing.
-- No index is out of range, and no sum overflows. A few assumptions, such as that a whole list's matches are in order and of like tokens, are checked on every call instead, and would panic.
+- No index is out of range, and no sum overflows. A few assumptions, such as that a whole list's matches are in order and of like tokens, or that a token's line is one that the text has, are checked on every call instead, and would panic.
 
 In those rules:
 - The words are exactly the tokens with a letter or a digit, other than the endings `n't 's 'm 'd 'll 're 've`, in any case and with either apostrophe.
@@ -101,5 +103,7 @@ In those rules:
 - **Where a text is cut,** and so that decimals, abbreviations and addresses stay whole. Besides examples, these are drawn at random and put among drawn marks and words. NOTES.md says which forms count.
 - **The other marks:** which way straight quotation marks, dashes and symbols face, the curly marks that the proof leaves out, and what kind a mark such as `¿` or `。` is. These are rules of thumb, tested on examples and on generated quotations and splices.
 - **Where a line break goes** next to an edit. Generated texts and edits are compared with a plain model, for this and the proved rules.
+- **How a move is spaced,** beyond the proved rules: which line it joins, what parts whole lines, the gap that it leaves, its edited inner spacing, and that its marks face as they did. Generated moves are compared with a plain model, with removals, and with the text from before they were moved back.
+- **That a batch of splices gives the same text as making them singly,** on generated batches. Which `EditError` a bad edit gets is tested on examples.
 - **Which tokens a whole list keeps.** Up to 500 changes, their number is compared with the most that could be kept. Generated lists are compared with the same edits made by position. So are varied documents of up to 2 MB in which a tool drops, replaces or adds a word all over (test/long_documents.stet), some with a long passage cut between two headings, even where no word is unique.
-- **Speed.** test/large.stet tries awkward texts of 2 MB, and test/repeats.stet looks for short patterns that are slow when repeated.
+- **Speed.** test/large.stet tries awkward texts of 2 MB, test/large_batches.stet makes up to 100,000 edits at once, and test/repeats.stet looks for short patterns that are slow when repeated.

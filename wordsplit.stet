@@ -13,7 +13,7 @@ import ./batches/clashes { first_clash }
 import ./batches/edits as batch_edits { is_in_range }
 import ./batches/moves { rearranged }
 import ./batches/order { arranged, parts_of }
-import ./batches/rules as batch_rules { is_at_fault, is_good }
+import ./batches/rules as batch_rules { is_at_fault, is_good, is_outcome }
 import ./joining/align { Change, aligned, keeps_all_matches, single_change }
 import ./joining/entries {
   Entry, are_entries_of, are_in_original_order, in_place_of, slot_taken_over,
@@ -152,7 +152,11 @@ pub fn Prose.replace(edit self, at: Int, token: Str) fails EditError {
 pub fn Prose.apply(edit self, edits: [Edit]) fails BatchError {
   claim succeeds == every index in 0..edits.size { not is_at_fault(edits, index, old @size()) }
   claim if fails BatchError { index, reason } { is_first_fault(edits, old @size(), index, reason) }
-  claim if fails { identical(self, old self) }
+  claim if succeeds {
+    is_outcome(@entries, old @entries, edits) and identical(@original, old @original)
+  } else {
+    identical(self, old self)
+  }
 
   check_batch(edits, @size())
   parts = parts_of(edits, @size())
@@ -168,7 +172,7 @@ pub fn Prose.apply(edit self, edits: [Edit]) fails BatchError {
 pub fn Prose.set_tokens(edit self, tokens: [Text]) fails EditError {
   claim succeeds == every token in tokens { is_token(token) }
   claim if succeeds {
-    @tokens() == tokens and identical(@original, old @original)
+    @tokens() == tokens and identical(@original, old @original) and @layout == old @layout
   } else {
     identical(self, old self)
   }
@@ -278,4 +282,5 @@ spec fn Prose.is_splice_of(self, before: Prose, start: Int, end: Int, tokens: [T
       @entries[start + at].slot == slot_taken_over(before.entries[start..end], tokens, at)
     })
     and identical(@original, before.original)
+    and @layout == before.layout
 }

@@ -12,6 +12,7 @@ import ../joining/settle { are_settled, settle }
 import ../text/spaced { Piece }
 import ./edits { Move, Run }
 import ./order { Part, are_parts_of, arranged }
+import ./rules as batch_rules { bare, brought }
 import ./whole_lines { break_line, parting_of }
 
 // Makes a batch that has moves in it.
@@ -23,6 +24,7 @@ pub fn rearranged(
 ) -> List<Entry> {
   proved require are_entries_of(entries, original) and are_parts_of(parts, entries.size)
   claim are_entries_of(result, original)
+  claim bare(result) == parts.flat_map(part => brought(bare(old entries), part))
 
   old_clings = clings_of(original, entries)
   keep_facings(original, edit entries, old_clings, parts)
@@ -30,9 +32,12 @@ pub fn rearranged(
   partings = parts.map(part => parting_of(original, layout, places, try part.move()))
   vacated = make_room(edit layout, edit entries, places, parts, partings)
 
+  prove bare(entries) == bare(old entries)
   var moved = arranged(entries, parts)
+  spec unsettled = moved
   clings = clings_of(original, moved)
   new_places = settle(original, edit layout, edit moved, clings, vacated)
+  prove bare(moved) == bare(unsettled)
 
   // Something else that arrived at the same gap may have joined a whole line at its far end.
   var start: Size = 0
@@ -54,7 +59,7 @@ fn keep_facings(original: [Piece], edit entries: [Entry], clings: [Cling], parts
   proved require are_entries_of(entries, original) and are_parts_of(parts, entries.size)
   proved require clings.size == entries.size
   proved require every at, entry in entries { may_cling(original, entry, clings[at]) }
-  claim are_entries_of(entries, original)
+  claim are_entries_of(entries, original) and bare(entries) == bare(old entries)
 
   for part in parts {
     Move { start, end, .. } = part.move() else continue

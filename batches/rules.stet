@@ -1,7 +1,9 @@
 // What the claims ask of a batch. None of this runs, and it uses none of the code's helpers.
 
+import ../joining/entries { Entry, slot_taken_over }
 import ../text/spaced { is_token }
 import ./edits { Edit }
+import ./order { Part }
 
 pub spec fn start_of(change: Edit) -> Int {
   match change {
@@ -68,4 +70,46 @@ pub spec fn gap_of(change: Edit) -> Int {
 pub spec fn arrives_at(change: Edit, gap: Int) -> Bool {
   gap_of(change) == gap
     and (is_put_after(change) or is_put_before(change) or is_replacement(change))
+}
+
+// Whether `after` has just the tokens that a batch names, each with the slot that it should have.
+pub spec fn is_outcome(after: [Entry], before: [Entry], edits: [Edit]) -> Bool {
+  before.size < 1 << 56
+    and bare(after) == planned(edits, before.size).flat_map(part => brought(bare(before), part))
+}
+
+pub spec fn planned(edits: [Edit], size: Size) -> [Part] {
+  range_list(0, size + 1).flat_map(gap => planned_at(edits, size, gap))
+}
+
+// What arrives at a gap, and then the token after it, if no edit takes that.
+pub spec fn planned_at(edits: [Edit], size: Size, gap: Int) -> [Part] {
+  arriving = in_turn(edits.filter(change => arrives_at(change, gap)))
+  if 0 <= gap < size and not any change in edits { takes(change, gap) } {
+    arriving + [Part.untouched(gap)]
+  } else {
+    arriving
+  }
+}
+
+pub spec fn in_turn(arriving: [Edit]) -> [Part] {
+  arriving.filter(change => is_put_after(change)).map(change => Part.edited(change))
+    + arriving.filter(change => is_put_before(change)).map(change => Part.edited(change))
+    + arriving.filter(change => is_replacement(change)).map(change => Part.edited(change))
+}
+
+pub spec fn brought(before: [Entry], part: Part) -> [Entry] {
+  match part {
+    :untouched(at) => if at < before.size { [before[at]] } else { [] }
+    :edited(change) if not (0 <= start_of(change) <= end_of(change) <= before.size) => []
+    :edited(:splice(start, end, tokens)) => range_list(0, tokens.size).map(at => {
+      Entry { token: tokens[at], slot: slot_taken_over(before[start..end], tokens, at) }
+    })
+    :edited(change) => before[start_of(change)..end_of(change)]
+  }
+}
+
+// Just the tokens and their slots, which decide who counts as unedited neighbors.
+pub spec fn bare(entries: [Entry]) -> [Entry] {
+  entries.map(entry => Entry { token: entry.token, slot: entry.slot })
 }
