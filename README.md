@@ -90,6 +90,7 @@ These hold for every text and every edit:
 - With any other list, either it counts just one run of tokens as inserted or removed, or at least as many tokens keep their place in the original as the diff library finds in both lists, ignoring case. If they're no more than that, at least as many of them are in the same case. That it finds all there are is only tested, and so is which of several equal tokens is kept.
 - Single edits and whole lists never put the tokens that keep their place out of the original's order.
 - A batch leaves exactly the tokens that it names, in the order given above. Those that it moves or leaves alone don't become edited, so unedited neighbors keep their spacing inside a moved passage, and get it back when they meet again. Each of its splices takes over from the old tokens just as `splice` does.
+- No token is lost in a batch unless a splice names it.
 - A batch is refused just when an edit is bad or clashes, and then it changes nothing. The error has the number of the first such edit, and says whether it's bad or clashes.
 - An edit is refused just when its position or a token is bad, and then it changes nothing.
 - No index is out of range, and no sum overflows. A few assumptions, such as that a whole list's matches are in order and of like tokens, or that a token's line is one that the text has, are checked on every call instead, and would panic.

@@ -1,4 +1,10 @@
 // Laws about several calls. The package's users can't import this file.
+import ./batches/edits { Edit }
+import ./batches/order { Part }
+import ./batches/rules {
+  bare, brought, gap_of, is_good, is_outcome, planned, planned_at, start_of, takes,
+}
+import ./joining/entries { Entry }
 import ./text/spaced { Piece, is_token, spelled }
 import ./wordsplit
 
@@ -38,4 +44,34 @@ pub fn one_edit_is_the_same_either_way(
   by_position.splice(start, end, tokens)
   by_list.set_tokens(by_position.tokens())
   proof_only(if by_position.get(start) != prose.get(start) { identical(by_list, by_position) })
+}
+
+// Whatever a batch moves, and wherever to, no token is lost unless a splice names it.
+pub proof fn only_a_splice_loses_a_token(after: [Entry], before: [Entry], edits: [Edit], at: Size) {
+  require is_outcome(after, before, edits)
+    and every change in edits { is_good(change, before.size) }
+  require at < before.size and every change in edits {
+    if change is :splice(start, end, _) { not (start <= at < end) }
+  }
+
+  claim any entry in after {
+    entry.token == before[at].token and entry.slot == before[at].slot
+  }
+
+  if edits.first_where(change => takes(change, at)) is some(move) {
+    is_planned(edits, before.size, gap_of(move), :edited(move))
+    prove brought(bare(before), :edited(move))[at - start_of(move)] == bare(before)[at]
+    prove bare(after).has(bare(before)[at])
+  } else {
+    is_planned(edits, before.size, at, :untouched(at))
+    prove brought(bare(before), :untouched(at))[0] == bare(before)[at]
+    prove bare(after).has(bare(before)[at])
+  }
+}
+
+proof fn is_planned(edits: [Edit], size: Size, gap: Int, part: Part) {
+  require 0 <= gap <= size and planned_at(edits, size, gap).has(part)
+  claim planned(edits, size).has(part)
+
+  prove range_list(0, size + 1)[gap] == gap
 }
