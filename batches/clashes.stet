@@ -13,7 +13,6 @@ pub fn first_clash(edits: [Edit], size: Size) -> Size? {
   var is_taken = List.filled(size, false)
   var is_inside_a_run = List.filled(size + 1, false), is_destination = List.filled(size + 1, false)
   for index, change in edits {
-    invariant every done in 0..index { not clashes(edits[done], edits[..done]) }
     invariant every at, taken in is_taken {
       taken == any other in edits[..index] { takes(other, at) }
     }

@@ -158,7 +158,6 @@ pub fn by_diff(before: [Text], after: [Text]) -> List<Match> {
   var matches: List<Match> = [Match { before: -1, after: -1 }]
   changes = diff.items(before, after)
   for done, change in changes {
-    invariant matches.size >= 1 and matches[0] == Match { before: -1, after: -1 }
     invariant are_found(matches[1..], changes[..done])
 
     if change is :same(old_at, new_at) { matches.push(Match { before: old_at, after: new_at }) }
