@@ -64,6 +64,9 @@ pub fn aligned(entries: [Entry], tokens: [Text]) -> List<Entry> {
   }
 
   aligned.append(in_place_of(entries[done..], tokens[aligned.size..]))
+
+  // This step makes the next one quick.
+  prove aligned.size == tokens.size and every at, entry in aligned { entry.token == tokens[at] }
   prove aligned.map(entry => entry.token) == tokens
   aligned
 }
