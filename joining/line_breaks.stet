@@ -64,14 +64,14 @@ fn starting_places(place_count: Size, entries: [Entry], clings: [Cling]) -> List
 
 // Of the spaces between two places, returns the one with the most line breaks, if any has one.
 pub fn line_break(original: [Piece], layout: [Space], left: Size, right: Size) -> Space {
+  claim if result is some(at) { at < original.size and original[at].space != "" }
+
   if right <= left { return none }
   widest(original, layout.slice(left + 1, right + 1) else panic("a place is in the layout"))
 }
 
 // The last wins a tie, since it has the indentation of what follows.
 fn widest(original: [Piece], spaces: [Space]) -> Space {
-  claim if result is some(at) { at < original.size and original[at].space != "" }
-
   var widest: Space = none, most = 1
   for space in spaces {
     count = breaks_in(original, space)
