@@ -51,6 +51,9 @@ pub fn aligned(entries: [Entry], tokens: [Text]) -> List<Entry> {
   var aligned = List<Entry>(), done: Size = 0
   for index, kept in matches {
     invariant keeps_slots(aligned, entries, matches[..index])
+
+    // The prover would find this one by itself, but slowly.
+    invariant every entry in aligned { comes_from(entry, entries) }
     invariant if are_in_original_order(entries) { are_in_original_order(aligned + entries[done..]) }
 
     (before, after) = (kept.before, kept.after)
