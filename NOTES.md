@@ -1,8 +1,9 @@
 # Notes
 
 ## Open questions about the spec
-- **Should a moved line stay whole even where a mark would cling across its edge?** Moving a line that starts with `)` puts that mark against the token before it, and so does putting a line before one that starts with `}`. Whole lines are meant to stay whole, but rule 3 must always hold, so it wins.
-- **Should the place that a passage left count the line breaks inside that passage?** It's spaced "as after a removal", which keeps the widest of them. So moving `b c` out of `a b\nc d` leaves `a\nd`, though the passage takes that line break along too.
+- **What should an abbreviation with a space in it do?** It's meant to come out as one token, but rule 4 must always hold. So it's cut at its whitespace and nowhere else, and keeps its periods: `fl. oz.` gives `fl.` and `oz.`
+- **Should a caller's abbreviation take its period out of a run of two or four?** A built-in one does, so `etc....` gives `etc.` and `...`. A caller's has to end where a token ends without the list, so `min....` gives `min` and `....`.
+- **Should more kinds of number be able to come before an abbreviation?** A caller's follow the built-in ones, which keep their period in `0.5oz.` and `-5oz.`, but not in `.5oz.`, `+5oz.` or `½oz.` Changing both would change how texts are cut without a list.
 
 ## Rules that must always hold
 1. If I edit nothing, I get my text back exactly.
@@ -14,6 +15,8 @@
 7. Decimals, abbreviations and addresses stay whole.
 8. One changed token gives the same text whether I edit it by position or hand back the whole list, so long as the list shows which token it was.
 9. A batch without moves gives the same text as its edits made singly, from the text's end to its start.
+10. My abbreviations keep their periods.
+11. Text that has none of my abbreviations is cut exactly as it is without a list.
 
 ## Other rules
 Splitting:
@@ -23,11 +26,17 @@ Splitting:
 - The endings n't, 's, 'm, 'd, 'll, 're and 've are split off, in any case and with either apostrophe, so "can't" is "ca" and "n't". Other words keep theirs: o'clock, 'tis, 'em, '90s.
 - Hyphenated words, names such as AT&T, notes.txt and .NET, and numbers such as -5, 1,000.50, 0·05, 1e+9, 10:30 and 1/2 are single tokens. Currency signs and % are split off.
 - A number keeps its leading sign or point after a space, an opening mark, a dash or a separator, as in (-5), `*.5*` and .25–.75, but not after a word or a closing bracket, as in (a)-1.
-- An abbreviation is a listed word (splitting/abbreviations.stet, which callers can't add to), dotted letters such as U.S., the al. of "et al.", an initial or v. before a capital, or any word whose period is followed by a comma or a semicolon. I is an initial only before another. A number may come first, as in 5ft. and 5:30p.m. An abbreviation keeps its period even at the end of a sentence, so "plan B. Then" has no token for that period.
+- A built-in abbreviation is a listed word (splitting/abbreviations.stet), dotted letters such as U.S., the al. of "et al.", an initial or v. before a capital, or any word whose period is followed by a comma or a semicolon. I is an initial only before another. A number may come first, as in 5ft. and 5:30p.m. An abbreviation keeps its period even at the end of a sentence, so "plan B. Then" has no token for that period.
 - A mailbox starts with a letter, a digit or the + of a phone number, and may also have apostrophes, _, %, +, & and single periods and hyphens. In a mailbox or a host, -- is a dash, unless the address starts with a scheme or www., or it's in xn--, or between an @ and the next period.
 - A link with no scheme and no www. needs its last label in lowercase to keep its path, so ASP.NET/Java is cut. With no path it's a word like any other, so example.Net is cut, as stop.Then is. But .com, .org and .edu count in any case.
 - @names and #tags stay whole, as addresses do. They start with a letter, and have letters, digits and _, with single hyphens, periods or @ between. Besides letters, digits and ASCII, a link may have ’, –, · or ・ inside a word. Punctuation at the end of a link isn't part of it, and nor is a bracket that it didn't open.
 - Each mark is a token, but a run such as ..., -- or ** is one. An emoji or an accented letter is never cut.
+
+A caller's abbreviations:
+- They add to the built-in ones, for that split alone. One counts where the text has exactly its characters, in the same case, from where a token starts without the list to where one ends. Those tokens become one, so a list never adds a cut.
+- It may also start after a word's hyphen, or after the number that starts the word or follows that hyphen. The prefix stays in the token. No part of an address is a prefix, so `Calif.` doesn't count in `example.com/ex-Calif.` A number that's a token by itself stays one, so with `°C.`, `5°C.` gives `5` and `°C.`
+- Of two that overlap, the one whose own characters start first wins, and then the longer, even if it was one token already. The loser counts for nothing. The list's order and repeats don't matter.
+- No list is refused. An entry that's empty, or starts or ends with whitespace, matches nothing. Whitespace inside one has to match exactly.
 
 Joining:
 - A token that's replaced by the text that it had counts as unedited. One that's removed and inserted again is an edit.
@@ -51,10 +60,10 @@ Batches:
 - An empty move, or an insertion of no tokens, does nothing and clashes with nothing, but its positions have to be in range.
 
 Moves:
-- A passage takes its inner spacing and line breaks along, and its marks face as they did. The place that it left is spaced as after a removal.
+- A passage takes its inner spacing and line breaks along, and its marks face as they did. The place that it left is spaced as after a removal, and so counts the line breaks inside the passage too.
 - A straight quotation mark that stays behind, and that only pairing can settle, takes turns with the marks in their new order.
 - It joins the line of the token that was named, with marks clinging as usual.
-- Whole lines stay whole when put before a line's first token or after its last. They're parted from that token by whichever of their bordering spaces had fewer line breaks, the later on a tie. The whitespace at the text's ends doesn't count, and stays put.
+- Whole lines stay whole when put before a line's first token or after its last, except that a mark still clings across their edge. They're parted from that token by whichever of their bordering spaces had fewer line breaks, the later on a tie. The whitespace at the text's ends doesn't count, and stays put.
 - That space also parts them from anything else that the batch would put on their first or last line, unless a mark has to cling there.
 - Whatever these rules say, unedited original neighbors that end up together get their original spacing.
 - Lines are those of the text as it would be joined just before the batch. A line break that a mark had dropped or moved by then doesn't come back, except between unedited original neighbors.
