@@ -64,15 +64,16 @@ BatchError is Shown {
   }
 }
 
-// Splits a text into tokens. Any text will do.
-pub fn split(text: Str) -> Prose {
+// Splits a text into tokens. Any text will do. `abbreviations` are kept whole, as well as the
+// built-in ones. Write each just as it appears in the text, as in ["Apt.", "c/o"].
+pub fn split(text: Str, abbreviations: [Text] = []) -> Prose {
   claim spelled(result.original.pieces) + result.original.tail.bytes == text
   claim result.entries.size == result.original.pieces.size
   claim every at, entry in result.entries {
     entry.slot == some(at) and entry.token == result.original.pieces[at].token
   }
 
-  original = splitting.split(text)
+  original = splitting.split(text, abbreviations)
   layout: List<Space> = List.filled_by(original.pieces.size, at => some(at))
   entries = List.filled_by(original.pieces.size, at => {
     Entry { token: original.pieces[at].token, slot: at, place: at }

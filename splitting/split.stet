@@ -3,14 +3,16 @@
 import ../text/encoding { encoded, encodes_back, text_of }
 import ../text/spaced { Piece, Spaced, spelled }
 import ./boundaries { token_starts }
+import ./own_abbreviations { kept_whole }
 
-pub fn split(text: Str) -> Spaced {
+pub fn split(text: Str, abbreviations: [Text]) -> Spaced {
   claim spelled(result.pieces) + result.tail.bytes == text
 
   chars = text.char_list()
   proof encodes_back(text, chars)
-  starts = token_starts(text)
+  var starts = token_starts(text)
   if starts.size != chars.size { panic("a text's graphemes hold all of its characters") }
+  if not abbreviations.is_empty() { starts = kept_whole(chars, starts, abbreviations) }
 
   var pieces = List<Piece>(), at: Size = 0
   loop {
