@@ -44,6 +44,20 @@ pub fn takes_period(glyphs: Glyphs, start: Size, end: Size) -> Bool {
     or (end - part == 2 and glyphs.spells(part, "al") and follows_et(glyphs, part))
 }
 
+// Visits each position inside a word that follows a hyphen or a leading number, as both the 5 and
+// the m of sub-5min do.
+pub fn each_prefix_end(glyphs: Glyphs, start: Size, end: Size, visit: fn(Size)) {
+  for part in start..end {
+    if part > start {
+      if not is_hyphen(glyphs.at(part - 1)) { continue }
+      visit(part)
+    }
+
+    letters = number_end(glyphs, part, end)
+    if part < letters < end { visit(letters) }
+  }
+}
+
 // Whether a lone letter before a period is an initial, or the v. of "Roe v. Wade".
 fn is_initial(glyphs: Glyphs, at: Size) -> Bool {
   require at < glyphs.chars.size

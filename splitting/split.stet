@@ -2,7 +2,7 @@
 
 import ../text/encoding { encoded, encodes_back, text_of }
 import ../text/spaced { Piece, Spaced, spelled }
-import ./boundaries { token_starts }
+import ./boundaries { Start, token_starts }
 import ./own_abbreviations { kept_whole }
 
 pub fn split(text: Str, abbreviations: [Text]) -> Spaced {
@@ -41,13 +41,13 @@ fn space_end(chars: [Char], start: Size) -> Size {
   end
 }
 
-fn token_end(chars: [Char], starts: [Bool], start: Size) -> Size {
+fn token_end(chars: [Char], starts: [Start], start: Size) -> Size {
   require starts.size == chars.size
   require start < chars.size and not chars[start].is_space()
   claim start < result <= chars.size
   claim every c in chars[start..result] { not c.is_space() }
 
   var end = start + 1
-  while end < chars.size and not chars[end].is_space() and not starts[end] { end += 1 }
+  while end < chars.size and not chars[end].is_space() and starts[end] != :token { end += 1 }
   end
 }

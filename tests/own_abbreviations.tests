@@ -27,6 +27,34 @@ test "an abbreviation has to match exactly, from a token's start to a token's en
     == "int'l.|int’l|.|éd.|e\u{301}d|.|éd|.\u{301}"
 }
 
+test "a number may come first" {
+  expect cut("Bake 20 min. or 5min. more. Ask Min. Ask the admin. One min... Go", ["min."])
+    == "Bake|20|min.|or|5min.|more|.|Ask|Min|.|Ask|the|admin|.|One|min|...|Go"
+  expect cut("1. 21. A5min. 5°C.", ["1.", "min.", "°C."]) == "1.|21|.|A5min|.|5|°C."
+}
+
+test "so may a hyphenated prefix" {
+  expect cut("Dr. Lee (ex-Calif.) likes Calif.'s coast and left Calif.", ["Calif."])
+    == "Dr.|Lee|(|ex-Calif.|)|likes|Calif.|'s|coast|and|left|Calif."
+  expect cut("an ex-Lt-Cdr. and ex-Dipl.-Ing.", ["Lt-Cdr.", "Dipl.-Ing."])
+    == "an|ex-Lt-Cdr.|and|ex-Dipl.-Ing."
+}
+
+test "just the same prefixes count as for a built-in one" {
+  number = each("", "5", "2.5", "1/2", "1,000", "2–3", "5:30", "-5", ".5", "+5", "½", "x5", "5x")
+  prefix = each("", "sub-", "a-b\u{2010}", "e\u{301}\u{2011}", "so--", "a_") + number
+  expect cut("{prefix}yd. on", ["yd."]) == cut("{prefix}ft. on", []).replace("ft", "yd")
+}
+
+test "a prefix doesn't count toward starting first" {
+  expect cut("ex-a/b/c", ["a/b/c", "ex-a/b"]) == "ex-a/b|/|c"
+}
+
+test "no part of an address is a prefix" {
+  address = each("example.com/ex-Calif", "https://a.org/5Calif", "ann@ex-Calif", "#ex-Calif")
+  expect cut("See {address}.", ["Calif."]) == "See|{address}|."
+}
+
 test "the longer wins, whatever the list's order and repeats" {
   var list: List<Text> = ["Dipl."]
   list.insert(each(0..2), "Ing.")
