@@ -50,6 +50,10 @@ test "a prefix doesn't count toward starting first" {
   expect cut("ex-a/b/c", ["a/b/c", "ex-a/b"]) == "ex-a/b|/|c"
 }
 
+test "a prefix ends neither inside a dash, nor between a hyphen and its accent" {
+  expect cut("so--x a-\u{301}b.", ["-x", "\u{301}b."]) == "so|--|x|a-\u{301}b|."
+}
+
 test "no part of an address is a prefix" {
   address = each("example.com/ex-Calif", "https://a.org/5Calif", "ann@ex-Calif", "#ex-Calif")
   expect cut("See {address}.", ["Calif."]) == "See|{address}|."
