@@ -5,13 +5,20 @@ import ./batches/rules {
   bare, brought, gap_of, is_good, is_outcome, planned, planned_at, start_of, takes,
 }
 import ./joining/entries { Entry }
+import ./splitting/own_abbreviations { has_none }
 import ./text/spaced { Piece, is_token, spelled }
 import ./wordsplit
 
-pub fn unedited_text_comes_back(text: Str) -> Text {
+pub fn unedited_text_comes_back(text: Str, abbreviations: [Text]) -> Text {
   claim result == text
 
-  wordsplit.split(text).join()
+  wordsplit.split(text, abbreviations).join()
+}
+
+pub fn absent_abbreviations_change_nothing(text: Str, abbreviations: [Text]) -> Bool {
+  claim if has_none(text.chars.remaining(), abbreviations) { result }
+
+  wordsplit.split(text, abbreviations).tokens() == wordsplit.split(text).tokens()
 }
 
 pub fn spaces_are_those_of_the_text(prose: wordsplit.Prose) -> ProofOnly<Bool> {

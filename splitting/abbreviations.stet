@@ -47,6 +47,7 @@ pub fn takes_period(glyphs: Glyphs, start: Size, end: Size) -> Bool {
 // Visits each position inside a word that follows a hyphen or a leading number, as both the 5 and
 // the m of sub-5min do.
 pub fn each_prefix_end(glyphs: Glyphs, start: Size, end: Size, visit: fn(Size)) {
+  if end > glyphs.chars.size { panic("a word is inside the text") }
   for part in start..end {
     if part > start {
       if not is_hyphen(glyphs.at(part - 1)) { continue }

@@ -13,6 +13,12 @@ pub fn split(text: Str, abbreviations: [Text]) -> Spaced {
   var starts = token_starts(text)
   if starts.size != chars.size { panic("a text's graphemes hold all of its characters") }
   if not abbreviations.is_empty() { starts = kept_whole(chars, starts, abbreviations) }
+  cut(chars, starts)
+}
+
+fn cut(chars: [Char], starts: [Start]) -> Spaced {
+  require starts.size == chars.size
+  claim spelled(result.pieces) + result.tail.bytes == encoded(chars)
 
   var pieces = List<Piece>(), at: Size = 0
   loop {
