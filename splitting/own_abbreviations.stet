@@ -20,10 +20,6 @@ pub fn kept_whole(chars: [Char], starts: [Start], abbreviations: [Text]) -> List
   var kept = copy starts, end = 0
   for at, size in sizes {
     invariant every later in at..end { is_covered(chars, later, abbreviations) }
-    invariant every other in 0..starts.size {
-      kept[other] == starts[other]
-        or (kept[other] == :nothing and is_covered(chars, other, abbreviations))
-    }
 
     if at < end {
       kept[at] = :nothing

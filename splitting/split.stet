@@ -27,10 +27,8 @@ fn cut(chars: [Char], starts: [Start]) -> Spaced {
 
     start = space_end(chars, at)
     space = text_of(chars[at..start])
-    prove chars[..start] == chars[..at] + chars[at..start]
     if start == chars.size { return Spaced.new(pieces, space) }
     end = token_end(chars, starts, start)
-    prove chars[..end] == chars[..start] + chars[start..end]
     pieces.push(Piece { space, token: text_of(chars[start..end]) })
     at = end
   }
