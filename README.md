@@ -22,6 +22,7 @@ fn main() {
 | Call | What it does |
 |-|-|
 | `split(text)` | Returns a `Prose`, which holds the tokens and remembers the original. |
+| `split(text, abbreviations)` | Does the same, and also keeps your own abbreviations whole. |
 | `prose.tokens()`, `prose.get(at)`, `prose.size()` | Read the tokens. Positions count from 0. |
 | `prose.insert(at, token)` | Inserts a token before the one at `at`, or at the end. |
 | `prose.remove(at)`, `prose.replace(at, token)` | Remove or replace one token. |
@@ -35,6 +36,27 @@ fn main() {
 An edit fails with an `EditError` if its position is out of range, or a token is empty or contains whitespace. NOTES.md has the finer rules, for quotation marks, dashes and line breaks.
 
 Splitting and joining 1.4 MB of text takes about 0.2 s and 90 MB of memory, and both grow in proportion.
+
+## Your own abbreviations
+Pass a list of the abbreviations that the package doesn't know. It adds to the built-in ones, for that split alone.
+
+```stet
+import local/wordsplit
+
+fn main() {
+  prose = wordsplit.split("Ship to Apt. 4, Fresno, Calif. by noon.", ["Apt.", "Calif."])
+  Console.print(prose.tokens().join("|"))  // Ship|to|Apt.|4|,|Fresno|,|Calif.|by|noon|.
+}
+```
+
+- Write each one just as it appears in the text, with its periods and other marks, as in `c/o` or `Dipl.-Ing.` Case counts.
+- It comes out as one token wherever the text has exactly those characters, from where a token would start without your list to where one would end. So `min.` leaves `admin.` and `min...` as they were.
+- As with the built-in ones, a number or a hyphenated prefix may come first, and stays in the token: `5min.`, `ex-Calif.`
+- It keeps its period even at the end of a sentence.
+- Where two overlap, the one that starts first wins, and then the longer. The list's order and any repeats don't matter.
+- No token contains whitespace, so `fl. oz.` gives the two tokens `fl.` and `oz.` An entry that's empty, or starts or ends with whitespace, matches nothing.
+
+Time grows with the text plus the list: 1.8 MB with 10,000 entries takes about 0.15 s. Only entries of 64 characters or more can cost extra, at most one step for each 64 wherever their characters appear.
 
 ## Many edits at once, and moves
 A single edit that changes the number of tokens shifts all the later ones, and a whole list leaves the package guessing. So to make many edits, or to cut or reorder passages, put them in a batch. Every position in it counts in the tokens as they stood before, and its time grows with the text plus the batch.
@@ -77,9 +99,10 @@ demo/main.stet uses a batch to spell out the contractions in its standard input:
 When more than 500 tokens are removed or added at once, with a replacement counting as two, the comparison takes shortcuts to stay fast. It can then count untouched tokens as edited, mainly when long passages are also cut from a text that keeps repeating a few phrases.
 
 ## What's proved
-These hold for every text and every edit:
+These hold for every text, every list of abbreviations and every edit:
 - Splitting a text and joining it, with no edits, gives that text exactly.
 - No token is empty or contains whitespace.
+- A text in which none of your abbreviations appears has the same tokens as without your list. In any text, the step that applies your list adds no cut, and takes one away only in a place where one of its entries is written. Both rest on a check, made on every call, that what the search found is in your list. It would panic.
 - The joined text is the tokens, in order, with only whitespace around them, and `spaces` returns just that whitespace.
 - Two unedited tokens that were neighbors keep the whitespace between them, and the whitespace at the ends of the text stays.
 - Everywhere else, there's no space after an opening mark or before a closing one. A word or a closing mark is kept apart from a word or an opening mark after it, unless that mark stands where the original had no space, as in `author(s)`.
@@ -102,9 +125,10 @@ In those rules:
 
 ## What's only tested
 - **Where a text is cut,** and so that decimals, abbreviations and addresses stay whole. Besides examples, these are drawn at random and put among drawn marks and words. NOTES.md says which forms count.
+- **That your abbreviations are found,** and so keep their periods, along with which prefixes count and which of two wins. Besides examples, generated texts and lists are compared with a plain model.
 - **The other marks:** which way straight quotation marks, dashes and symbols face, the curly marks that the proof leaves out, and what kind a mark such as `¿` or `。` is. These are rules of thumb, tested on examples and on generated quotations and splices.
 - **Where a line break goes** next to an edit. Generated texts and edits are compared with a plain model, for this and the proved rules.
 - **How a move is spaced,** beyond the proved rules: which line it joins, what parts whole lines, the gap that it leaves, its edited inner spacing, and that its marks face as they did. Generated moves are compared with a plain model, with removals, and with the text from before they were moved back.
 - **That a batch of splices gives the same text as making them singly,** on generated batches. Which `EditError` a bad edit gets is tested on examples.
 - **Which tokens a whole list keeps.** Up to 500 changes, their number is compared with the most that could be kept. Generated lists are compared with the same edits made by position. So are varied documents of up to 2 MB in which a tool drops, replaces or adds a word all over (test/long_documents.stet), some with a long passage cut between two headings, even where no word is unique.
-- **Speed.** test/large.stet tries awkward texts of 2 MB, test/large_batches.stet makes up to 100,000 edits at once, and test/repeats.stet looks for short patterns that are slow when repeated.
+- **Speed.** test/large.stet tries awkward texts of 2 MB, test/large_batches.stet makes up to 100,000 edits at once, test/large_lists.stet tries thousands of abbreviations, and long and nested ones, and test/repeats.stet looks for short patterns that are slow when repeated.
