@@ -99,26 +99,41 @@ demo/main.stet uses a batch to spell out the contractions in its standard input:
 When more than 500 tokens are removed or added at once, with a replacement counting as two, the comparison takes shortcuts to stay fast. It can then count untouched tokens as edited, mainly when long passages are also cut from a text that keeps repeating a few phrases.
 
 ## What's proved
-These hold for every text, every list of abbreviations and every edit:
+These hold for every text, every list of abbreviations and every edit.
+
+Splitting:
 - Splitting a text and joining it, with no edits, gives that text exactly.
 - No token is empty or contains whitespace.
-- A text in which none of your abbreviations appears has the same tokens as without your list. In any text, the step that applies your list adds no cut, and takes one away only in a place where one of its entries is written. Both rest on a check, made on every call, that what the search found is in your list. It would panic.
+- A text in which none of your abbreviations appears has the same tokens as without your list. In any text, the step that applies your list adds no cut, and removes one only where an entry is written. Both rest on a check, made on every call, that what was found is in your list.
+
+Joining:
 - The joined text is the tokens, in order, with only whitespace around them, and `spaces` returns just that whitespace.
-- Two unedited tokens that were neighbors keep the whitespace between them, and the whitespace at the ends of the text stays.
-- Everywhere else, there's no space after an opening mark or before a closing one. A word or a closing mark is kept apart from a word or an opening mark after it, unless that mark stands where the original had no space, as in `author(s)`.
+- Two unedited tokens that are still neighbors keep the whitespace between them, and the whitespace at the ends of the text stays.
+- Everywhere else, there's no space after an opening mark or before a closing one. A word or a closing mark is kept apart from a word or an opening mark after it, unless that opening mark stands where the original had no space, as in `author(s)`.
 - `join(tokens)` follows the same rules, with one plain space wherever it puts any, and none at the ends.
+
+Single edits:
 - `insert`, `remove`, `replace` and `splice` change just the tokens that they name, and replacing tokens with the same ones changes nothing.
-- A spliced token takes over from the one that it lands on. The one exception is a quotation mark that lands on another. It takes over just when the old and new runs have equally many quotation marks both before it and after it, or on either side if it's the same mark.
-- `set_tokens` leaves exactly the tokens that it's given. If inserting, removing or replacing one token makes that list, it has the same effect as that edit by position, taking the last of equal neighbors as the one added or dropped.
-- With any other list, either it counts just one run of tokens as inserted or removed, or at least as many tokens keep their place in the original as the diff library finds in both lists, ignoring case. If they're no more than that, at least as many of them are in the same case. That it finds all there are is only tested, and so is which of several equal tokens is kept.
-- Single edits and whole lists never put the tokens that keep their place out of the original's order.
-- A batch leaves exactly the tokens that it names, in the order given above. Those that it moves or leaves alone don't become edited, so unedited neighbors keep their spacing inside a moved passage, and get it back when they meet again. Each of its splices takes over from the old tokens just as `splice` does.
-- No token is lost in a batch unless a splice names it.
-- A batch is refused just when an edit is bad or clashes, and then it changes nothing. The error has the number of the first such edit, and says whether it's bad or clashes.
+- A splice's tokens take the places of the old ones, first for first, and any extra ones share the last place. But a quotation mark takes another's place only when the old and new runs have equally many quotation marks before it, and equally many after it. For the same mark, one of the two is enough.
 - An edit is refused just when its position or a token is bad, and then it changes nothing.
-- No index is out of range, and no sum overflows. A few assumptions, such as that a whole list's matches are in order and of like tokens, or that a token's line is one that the text has, are checked on every call instead, and would panic.
+
+Whole lists:
+- `set_tokens` leaves exactly the tokens that it's given. It's refused just when one is bad, and then it changes nothing.
+- If inserting, removing or replacing one token makes your list, it has the same effect as that edit by position, taking the last of equal neighbors as the one added or dropped.
+- Any other list either counts as adding or dropping one run of tokens, or leaves at least as many tokens in their places as the diff library finds in both lists, ignoring case. If it's just as many, no fewer of them match in case too. That the library finds all there are is only tested, and so is which of several equal tokens is kept.
+- Until a batch moves something, the tokens that keep their place stay in the original's order.
+
+Batches:
+- A batch makes exactly the edits that it names, in the order given above, and loses no token unless a splice names it. Its splices give tokens their places just as `splice` does.
+- Tokens that it moves or leaves alone don't become edited. So unedited neighbors keep their spacing inside a moved passage, and get it back when they meet again.
+- A batch is refused just when an edit is bad or clashes, and then it changes nothing. The error has the number of the first such edit, and says whether it's bad or clashes.
+
+Panics:
+- In the package's own code, no index is out of range, and no position that you pass makes a sum overflow. That doesn't cover the libraries that it calls.
+- A few assumptions, such as that a whole list's matches are in order and of like tokens, are checked on every call instead of being proved. A check that failed would panic.
 
 In those rules:
+- A token is unedited if it has an original token's place, and the same text. That may not be every token that you left alone: a splice can shift the ones inside its run, and `set_tokens` has to guess (see "What a whole list can't show").
 - The words are exactly the tokens with a letter or a digit, other than the endings `n't 's 'm 'd 'll 're 've`, in any case and with either apostrophe.
 - Those endings and `) ] } . , ; : ! ?` are closing marks, and `( [ {` are opening ones.
 - `“ ‘ « ‹` are opening marks and `” ’ » ›` closing ones. The proof leaves out an unedited one whose spacing in the original could mean that it faced the other way, as in the German `„ja“`, and a `’` that replaces such a mark, as in `’cause`.
@@ -126,7 +141,7 @@ In those rules:
 ## What's only tested
 - **Where a text is cut,** and so that decimals, abbreviations and addresses stay whole. Besides examples, these are drawn at random and put among drawn marks and words. NOTES.md says which forms count.
 - **That your abbreviations are found,** and so keep their periods, along with which prefixes count and which of two wins. Besides examples, generated texts and lists are compared with a plain model.
-- **The other marks:** which way straight quotation marks, dashes and symbols face, the curly marks that the proof leaves out, and what kind a mark such as `¿` or `。` is. These are rules of thumb, tested on examples and on generated quotations and splices.
+- **The other marks:** which way straight quotation marks, dashes and symbols face, the curly marks that the proof leaves out, and what kind a mark such as `¿` or `。` is. These are rules of thumb, tested on examples and on generated quotations and splices. Nor does any proof say how a token of several marks, such as `[...]`, is spaced.
 - **Where a line break goes** next to an edit. Generated texts and edits are compared with a plain model, for this and the proved rules.
 - **How a move is spaced,** beyond the proved rules: which line it joins, what parts whole lines, the gap that it leaves, its edited inner spacing, and that its marks face as they did. Generated moves are compared with a plain model, with removals, and with the text from before they were moved back.
 - **That a batch of splices gives the same text as making them singly,** on generated batches. Which `EditError` a bad edit gets is tested on examples.
