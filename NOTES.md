@@ -1,9 +1,7 @@
 # Notes
 
 ## Open questions about the spec
-- **What should an abbreviation with a space in it do?** It's meant to come out as one token, but rule 4 must always hold. So it's cut at its whitespace and nowhere else, and keeps its periods: `fl. oz.` gives `fl.` and `oz.`
-- **Should a caller's abbreviation take its period out of a run of two or four?** A built-in one does, so `etc....` gives `etc.` and `...`. A caller's has to end where a token ends without the list, so `min....` gives `min` and `....`.
-- **Should more kinds of number be able to come before an abbreviation?** A caller's follow the built-in ones, which keep their period in `0.5oz.` and `-5oz.`, but not in `.5oz.`, `+5oz.` or `½oz.` Changing both would change how texts are cut without a list.
+None.
 
 ## Rules that must always hold
 1. If I edit nothing, I get my text back exactly.

@@ -56,6 +56,10 @@ fn main() {
 - Where two overlap, the one that starts first wins, and then the longer. The list's order and any repeats don't matter.
 - No token contains whitespace, so `fl. oz.` gives the two tokens `fl.` and `oz.` An entry that's empty, or starts or ends with whitespace, matches nothing.
 
+There are two limits:
+- One of yours doesn't take its period out of a longer run. `min....` gives `min` and `....`, though the built-in `etc....` gives `etc.` and `...`.
+- A number before an abbreviation, yours or built-in, has to start with a digit from 0 to 9, or a hyphen and one. So `0.5oz.` and `-5oz.` keep their periods, but `.5oz.`, `+5oz.` and `½oz.` don't.
+
 Time grows with the text plus the list: 1.8 MB with 10,000 entries takes about 0.15 s. Only entries of 64 characters or more can cost extra, at most one step for each 64 wherever their characters appear.
 
 ## Many edits at once, and moves
