@@ -138,6 +138,22 @@ test "an abbreviation keeps its period after a number, in a citation and before 
     == "I. M. Pei , J. - P. Sartre , Lee , K. , Calif. , so"
 }
 
+test "a word with an inner period, an apostrophe or a number keeps a period before a comma" {
+  expect cut("Ann Lee, Psy.D., spoke.") == "Ann Lee , Psy.D. , spoke ."
+  expect cut("Lee, Psy.D., M.Eng.; of Acme Int'l., spoke 5min., on 5Dec. at noon.")
+    == "Lee , Psy.D. , M.Eng. ; of Acme Int'l. , spoke 5min. , on 5Dec. at noon ."
+}
+
+test "a bare number, an address and an ending don't take a period before a comma" {
+  expect cut("See 3.5., www.a.com., ann@a.com.; or don't., in 5ms. Go")
+    == "See 3.5 . , www.a.com . , ann@a.com . ; or do n't . , in 5ms . Go"
+  expect cut("a.com., example.net.; bbc.co.uk.,") == "a.com . , example.net . ; bbc.co.uk . ,"
+}
+
+test "an ordinal in capitals isn't a number before St. or Rd." {
+  expect cut("MAY 21ST. JUNE 3RD. 21St. 5RD.") == "MAY 21ST . JUNE 3RD . 21St. 5RD."
+}
+
 test "a word that ends like et doesn't make an abbreviation of Al" {
   expect cut("I met Al.") == "I met Al ."
 }
