@@ -81,10 +81,12 @@ const with_a_capital = "Adm|Capt|Cmdr|Co|Col|Cpl|Dr|Esq|Fr|Gen|Gov|Hon|Jr|Lt|Maj
 const before_a_number =
   "art|ca|Ch|chap|ed|eq|ext|Fig|figs|No|nos|op|p|para|pp|sec|tel|Vol|vols" + "|Jan|Mar|Jun|Jul"
 
+const leading_numbers = "5|20|2.5|1/2|1,000|2–3|5:30"
+
 fn abbreviation(edit rng: Rng) -> Text {
   word = match rng.below(5) {
-    0 => one_of(edit rng, in_any_case) + "."
-    1 => one_of(edit rng, with_a_capital) + "."
+    0 => one_of(edit rng, "|||{leading_numbers}") + one_of(edit rng, in_any_case) + "."
+    1 => one_of(edit rng, "|||{leading_numbers}") + one_of(edit rng, with_a_capital) + "."
     2 => run_of(edit rng, 2, 4, "a.|d.|e.|m.|s.|é.")
     3 => one_of(edit rng, "5|2.5|1/2|1,000|2–3") + one_of(edit rng, "ft.|lb.|lbs.|oz.|tbsp.|tsp.")
     else => one_of(edit rng, "5|11|5:30|5.30|9–5") + one_of(edit rng, "a.m.|p.m.")
@@ -127,6 +129,34 @@ test "an abbreviation that depends on its neighbor stays whole" (seed: u64) {
     expect_initial(before, one_of(edit rng, "I.|J.|É."), one_of(edit rng, "{space}|-") + "M. Lee")
     unlisted = run_of(edit rng, 1, 6, "a|C|I|é|n") + "."
     expect_whole(before, unlisted, one_of(edit rng, ",|;") + after)
+  }
+}
+
+test "any word keeps a period before a comma or a semicolon" (seed: u64) {
+  var rng = random.new(seed)
+  for _ in 0..tries {
+    word = one_of(edit rng, "|||non-|ex\u{2010}")
+      + one_of(edit rng, "|||{leading_numbers}")
+      + one_of(edit rng, "M|Psy|Int|op|sq|é")
+      + run_of(edit rng, 0, 2, ".D|.D.Sc|.cit|.ft|.é|'l|’l|'n")
+    after = one_of(edit rng, ",|;") + text_after(edit rng, "|so")
+    expect_whole(text_before(edit rng), word + ".", after)
+  }
+}
+
+test "a number, an address or a contraction is cut the same before such a period" (seed: u64) {
+  var rng = random.new(seed)
+  for _ in 0..tries {
+    text = text_before(edit rng) + match rng.below(5) {
+      0 => one_of(edit rng, "{leading_numbers}|-5|.5|1e5|1.5E+3|192.0.2.1|5'10|٣.٥")
+      1 => link(edit rng)
+      2 => unicode.lower(name(edit rng, "|.|-")) + one_of(edit rng, ".com|.COM|.net|.gov|.io|.de")
+      3 => one_of(edit rng, "ann@{host(edit rng)}|@ann.lee|#news")
+      else => one_of(edit rng, "do|Int'l|Psy.D|U.S.|5min") + one_of(edit rng, "n't|'s|’LL|'d've")
+    }
+
+    mark = one_of(edit rng, ",|;")
+    expect tokens_of("{text}.{mark} so") == tokens_of(text) + [".", mark, "so"]
   }
 }
 
