@@ -24,7 +24,8 @@ Splitting:
 - The endings n't, 's, 'm, 'd, 'll, 're and 've are split off, in any case and with either apostrophe, so "can't" is "ca" and "n't". Other words keep theirs: o'clock, 'tis, 'em, '90s.
 - Hyphenated words, names such as AT&T, notes.txt and .NET, and numbers such as -5, 1,000.50, 0·05, 1e+9, 10:30 and 1/2 are single tokens. Currency signs and % are split off.
 - A number keeps its leading sign or point after a space, an opening mark, a dash or a separator, as in (-5), `*.5*` and .25–.75, but not after a word or a closing bracket, as in (a)-1.
-- A built-in abbreviation is a listed word (splitting/abbreviations.stet), dotted letters such as U.S., the al. of "et al.", an initial or v. before a capital, or any word whose period is followed by a comma or a semicolon. I is an initial only before another. A number may come first, as in 5ft. and 5:30p.m. An abbreviation keeps its period even at the end of a sentence, so "plan B. Then" has no token for that period.
+- A built-in abbreviation is a listed word (splitting/abbreviations.stet), dotted letters such as U.S., the al. of "et al.", an initial or v. before a capital, or any word whose period is followed by a comma or a semicolon. I is an initial only before another. A number may come first, as in 5ft., 5Dec. and 5:30p.m., but 21ST and 3RD are ordinals. An abbreviation keeps its period even at the end of a sentence, so "plan B. Then" has no token for that period.
+- The word before such a comma or semicolon is letters, perhaps with inner periods, apostrophes or a leading number: `Psy.D.,`, `Int'l.,`, `5min.,`. A bare number, an address and a contraction's ending don't take that period. There, a host with no scheme, www. or path is an address only if it ends in a common domain (splitting/addresses.stet), so `op.cit.,` keeps its period and `example.net.,` doesn't.
 - A mailbox starts with a letter, a digit or the + of a phone number, and may also have apostrophes, _, %, +, & and single periods and hyphens. In a mailbox or a host, -- is a dash, unless the address starts with a scheme or www., or it's in xn--, or between an @ and the next period.
 - A link with no scheme and no www. needs its last label in lowercase to keep its path, so ASP.NET/Java is cut. With no path it's a word like any other, so example.Net is cut, as stop.Then is. But .com, .org and .edu count in any case.
 - @names and #tags stay whole, as addresses do. They start with a letter, and have letters, digits and _, with single hyphens, periods or @ between. Besides letters, digits and ASCII, a link may have ’, –, · or ・ inside a word. Punctuation at the end of a link isn't part of it, and nor is a bracket that it didn't open.

@@ -1,8 +1,10 @@
 // Decides whether a period belongs to the word before it.
 
 import unicode
-import ../text/chars { is_hyphen, is_word_char }
-import ./glyphs { Glyphs }
+import ../text/chars { is_apostrophe, is_hyphen, is_word_char }
+import ./addresses { ends_in_a_domain }
+import ./contractions { ending_starts }
+import ./glyphs { Glyphs, word_list }
 
 const in_any_case = word_list("""
   approx assn ave blvd bros cf corp dept esp etc ft govt ibid inc lb lbs ltd misc oz tbsp tsp
@@ -20,8 +22,6 @@ const before_a_number = word_list(
   "art ca ch chap ed eq ext fig figs no nos op p para pp sec tel vol vols jan mar jun jul"
 )
 
-fn word_list(words: Str) -> List<Text> { words.words().map(word => copy word) }
-
 // Whether the word from `start` to `end` is an abbreviation, and its period follows.
 pub fn takes_period(glyphs: Glyphs, start: Size, end: Size) -> Bool {
   periods = glyphs.skip(end, c => c == '.') - end
@@ -31,15 +31,16 @@ pub fn takes_period(glyphs: Glyphs, start: Size, end: Size) -> Bool {
   var part = end
   while part > start and not is_hyphen(glyphs.at(part - 1)) { part -= 1 }
 
-  first = glyphs.at(part)
   next = glyphs.at(glyphs.skip(end + 1, c => c.is_space()))
   letters = number_end(glyphs, part, end)
-  is_mid_sentence = glyphs.at(end + 1) is ',' | ';' and glyphs.skip(part, unicode.is_letter) == end
+  is_mid_sentence = glyphs.at(end + 1) is ',' | ';' and may_be_abbreviation(glyphs, part, end)
   is_mid_sentence
     or (end - part == 1 and is_initial(glyphs, part))
     or is_dotted_letters(glyphs, letters, end)
     or glyphs.is_one_of(letters, end, in_any_case)
-    or (unicode.is_upper(first) and glyphs.is_one_of(part, end, with_a_capital))
+    or (unicode.is_upper(glyphs.at(letters))
+      and glyphs.is_one_of(letters, end, with_a_capital)
+      and not is_ordinal_in_capitals(glyphs, part))
     or (unicode.is_digit(next) and glyphs.is_one_of(part, end, before_a_number))
     or (end - part == 2 and glyphs.spells(part, "al") and follows_et(glyphs, part))
 }
@@ -57,6 +58,26 @@ pub fn each_prefix_end(glyphs: Glyphs, start: Size, end: Size, visit: fn(Size)) 
     letters = number_end(glyphs, part, end)
     if part < letters < end { visit(letters) }
   }
+}
+
+// Whether a word is letters, perhaps with apostrophes, inner periods and a leading number, and is
+// neither a contraction nor a web address.
+fn may_be_abbreviation(glyphs: Glyphs, start: Size, end: Size) -> Bool {
+  letters = number_end(glyphs, start, end)
+  letters < end
+    and glyphs.at(letters) != '.'
+    and (every at in letters..end {
+      unicode.is_letter(glyphs.at(at)) or is_apostrophe(glyphs.at(at)) or glyphs.at(at) == '.'
+    })
+    and ending_starts(glyphs, start, end).is_empty()
+    and not ends_in_a_domain(glyphs, start, end)
+}
+
+// 21ST and 3RD only look like a number before St. and Rd.
+fn is_ordinal_in_capitals(glyphs: Glyphs, start: Size) -> Bool {
+  letters = glyphs.skip(start, c => c.is_digit())
+  ending = (glyphs.at(letters - 1), glyphs.at(letters), glyphs.at(letters + 1))
+  ending is ('1', 'S', 'T') | ('3', 'R', 'D')
 }
 
 // Whether a lone letter before a period is an initial, or the v. of "Roe v. Wade".

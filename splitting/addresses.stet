@@ -2,7 +2,7 @@
 
 import unicode
 import ../text/chars { is_apostrophe, is_word_char }
-import ./glyphs { Glyphs }
+import ./glyphs { Glyphs, word_list }
 import ./words { is_inner_mark, word_end }
 
 // These limits are e-mail's and the DNS's own. They also keep splitting linear, since every word
@@ -12,6 +12,12 @@ const longest_host = 253
 
 // These end a host in any case. Others might not, as in ASP.NET/Java and Lt.Gov.
 const unmistakable_domains: List<Text> = ["com", "org", "edu"]
+
+// In lowercase, these tell a host such as bbc.co.uk from an abbreviation such as op.cit. or sq.in.
+const common_domains = word_list("""
+  net gov mil int info biz app dev example ai au br ca ch cn co de es eu fr ie io it jp me nl nz ru
+  se tv uk us za
+  """)
 
 // Returns the end of the address at `start`, if there is one.
 pub fn address_end(glyphs: Glyphs, start: Size) -> Size? {
@@ -103,6 +109,15 @@ fn bare_link_end(glyphs: Glyphs, start: Size) -> Size? {
   is_name = domain.size >= 2 and domain.all(c => unicode.is_lower(c))
   is_number = host.count(c => c == '.') == 3 and host.all(c => c == '.' or c.is_digit())
   if has_path and (is_name or is_number) { link_end(glyphs, start) } else { none }
+}
+
+// Whether a word is taken for a host, though it has no path.
+pub fn ends_in_a_domain(glyphs: Glyphs, start: Size, end: Size) -> Bool {
+  word = glyphs.chars.slice(start, end) else panic("a word is inside the text")
+  last_dot = word.find_last('.') else return false
+  domain = start + last_dot + 1
+  glyphs.is_one_of(domain, end, unmistakable_domains)
+    or (unicode.is_lower(glyphs.at(domain)) and glyphs.is_one_of(domain, end, common_domains))
 }
 
 fn has_double_hyphen(chars: [Char]) -> Bool {

@@ -34,3 +34,5 @@ pub fn Glyphs.spells(self, start: Size, word: Str) -> Bool {
 pub fn Glyphs.is_one_of(self, start: Size, end: Size, words: [Text]) -> Bool {
   words.any(word => word.size == end - start and @spells(start, word))
 }
+
+pub fn word_list(words: Str) -> List<Text> { words.words().map(word => copy word) }

@@ -61,13 +61,24 @@ fn decimal(edit rng: Rng) -> Text {
   whole + point + run_of(edit rng, 1, 4, digits) + one_of(edit rng, "|||e5|e-10|e−3|E+3|kg")
 }
 
+// Whether a unit follows one of the kinds of number that may come before an abbreviation.
+fn is_number_and_unit(text: Str) -> Bool {
+  number = text.trim_prefix("-").strip_suffix("kg") else return false
+  number[0].is_digit() and number.bytes.all(byte => byte is '0'..='9' | '.' | ',')
+}
+
 test "a decimal stays whole" (seed: u64) {
   var rng = random.new(seed)
   for _ in 0..tries {
     before = text_before(edit rng) + one_of(edit rng, "|||$|€|=|~")
     sign = if before.ends_with("-") { "" } else { one_of(edit rng, "|||-|+|−") }
     after = text_after(edit rng, ".|...|%|°C|_|'s|—so|--so|/day|,so|.Then")
-    expect_whole(before, sign + decimal(edit rng), after)
+    number = sign + decimal(edit rng)
+    if is_number_and_unit(number) and (after.starts_with(".,") or after.starts_with(".;")) {
+      expect_whole(before, number + ".", after[1..])
+    } else {
+      expect_whole(before, number, after)
+    }
   }
 }
 
