@@ -84,6 +84,13 @@ proof fn endings_by_char(text: Str, chars: [Char]) {
 pub spec fn is_opening_quote(token: Str) -> Bool { token is "“" | "‘" | "«" | "‹" }
 pub spec fn is_closing_quote(token: Str) -> Bool { token is "”" | "’" | "»" | "›" }
 
+// Whether a token is marks, from an opening bracket to a closing one.
+pub spec fn is_in_brackets(token: Str) -> Bool {
+  not has_letter_or_digit(token)
+    and (token.chars.first() is some(first) and unicode.category(first) == :open_punctuation)
+    and (token.chars.last() is some(last) and unicode.category(last) == :close_punctuation)
+}
+
 spec fn has_letter_or_digit(token: Str) -> Bool {
   any c in token.chars {
     unicode.is_letter(c) or unicode.category(c) is :decimal_number | :letter_number | :other_number

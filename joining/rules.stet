@@ -2,7 +2,7 @@
 
 import ../text/spaced { Piece, Spaced }
 import ./entries { Entry }
-import ./marks { Cling, is_closing_quote, is_opening_quote, kind_of }
+import ./marks { Cling, is_closing_quote, is_in_brackets, is_opening_quote, kind_of }
 
 // Whether `spaced` has exactly the entries' tokens, and its whitespace follows the rules.
 pub spec fn is_respacing(spaced: Spaced, original: Spaced, entries: [Entry]) -> Bool {
@@ -36,8 +36,9 @@ pub spec fn is_fresh_spacing(pieces: [Piece], tokens: [Text]) -> Bool {
 spec fn is_fresh_space(left: Str, space: Str, right: Str) -> Bool {
   is_opening = kind_of(left) == :opening or is_opening_quote(left)
   is_closing = kind_of(right) == :closing or is_closing_quote(right)
-  ends_apart = kind_of(left) is :word | :closing or is_closing_quote(left)
-  starts_apart = kind_of(right) is :word | :opening or is_opening_quote(right)
+  ends_apart = kind_of(left) is :word | :closing or is_closing_quote(left) or is_in_brackets(left)
+  starts_apart =
+    kind_of(right) is :word | :opening or is_opening_quote(right) or is_in_brackets(right)
   if is_opening or is_closing {
     space == ""
   } else if ends_apart and starts_apart {
@@ -59,9 +60,11 @@ spec fn is_well_spaced(original: [Piece], left: Entry, space: Str, right: Entry)
     space == ""
   } else {
     // A bracket may go on touching the word before it, as in "author(s)".
-    ends_apart = kind_of(left.token) == :word or closes(original, left)
+    ends_apart =
+      kind_of(left.token) == :word or closes(original, left) or is_in_brackets(left.token)
     starts_apart = kind_of(right.token) == :word
-      or (opens(original, right) and not (right.slot is some(slot) and touches(original, slot)))
+      or ((opens(original, right) or is_in_brackets(right.token))
+        and not (right.slot is some(slot) and touches(original, slot)))
     if ends_apart and starts_apart { space != "" }
   }
 }
@@ -69,6 +72,10 @@ spec fn is_well_spaced(original: [Piece], left: Entry, space: Str, right: Entry)
 // Whether a token may cling in this way.
 pub spec fn may_cling(original: [Piece], entry: Entry, cling: Cling) -> Bool {
   (if kind_of(entry.token) == :word { cling == :neither })
+    and (if is_in_brackets(entry.token) {
+      cling == :neither
+        or (cling == :touches_left and entry.slot is some(slot) and touches(original, slot))
+    })
     and (if closes(original, entry) { cling == :left })
     and if opens(original, entry) {
       cling == :right

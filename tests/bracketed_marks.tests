@@ -1,5 +1,6 @@
 import wordsplit
 import ./edits { spliced }
+import ./model { new_tokens, pick, prose_of }
 
 test "a token such as [...] stays apart from the next word" {
   mark = each("[...]", "[…]", "(?)", "(!)")
@@ -15,4 +16,54 @@ test "so does one from my list of abbreviations, which goes on touching its own 
   prose.replace(1, "1821")
   prose.replace(5, "So")
   expect prose.join() == "Born 1821(?) in [...]\n\nSo he left."
+}
+
+const bracketed: List<Text> = ["[...]", "[…]", "(?)", "(!?)", "()", "\{*}", "（？）", "(—]"]
+
+// Expects the token at `at` to be spaced as its marks are in `apart`, where each is a token.
+fn expect_as_apart(whole: wordsplit.Prose, apart: wordsplit.Prose, at: Int) {
+  spaces = apart.spaces()
+  expect whole.spaces() == spaces[..at + 1] + spaces[at + 1 + apart.size() - whole.size()..]
+}
+
+test "a new one is spaced as its brackets would be, wherever it's put" (
+  numbers: List<u8>,
+  position: u8,
+) {
+  mark = each(bracketed)
+  var whole = wordsplit.split(prose_of(numbers).replace("\n", " ")), apart = copy whole
+  at = Int(position) % (whole.size() + 1)
+  whole.insert(at, mark)
+  apart.splice(at, at, wordsplit.split(mark).tokens())
+  expect_as_apart(whole, apart, at)
+  expect wordsplit.join(whole.tokens()) == wordsplit.join(apart.tokens())
+}
+
+test "a listed one is spaced as its brackets would be, whatever its neighbors become" (
+  draws: [u8; 7],
+) {
+  mark = pick(bracketed, draws[0])
+  spaces: List<Text> = ["", " ", "\n\n"]
+  before = "so " + pick(new_tokens, draws[1]) + pick(spaces, draws[2])
+  text = before + mark + pick(spaces, draws[3]) + pick(new_tokens, draws[4]) + " on"
+  var whole = wordsplit.split(text, [mark]), apart = wordsplit.split(text)
+  at = wordsplit.split(before).size()
+  (left, right) = (pick(new_tokens, draws[5]), pick(new_tokens, draws[6]))
+  if each(false, true) {
+    whole.replace(at - 1, left)
+    apart.replace(at - 1, left)
+  } else {
+    whole.replace(at + 1, right)
+    apart.replace(at + wordsplit.split(mark).size(), right)
+  }
+
+  expect_as_apart(whole, apart, at)
+}
+
+test "it takes over from an opening bracket that touched a word, and hands that back" {
+  expect spliced("the author(s) book", 2, 5, ["(?)"]) == "the author(?) book"
+
+  var prose = wordsplit.split("in 1820(?) or so", ["(?)"])
+  prose.splice(2, 3, ["(", "ish", ")"])
+  expect prose.join() == "in 1820(ish) or so"
 }
