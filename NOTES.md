@@ -40,6 +40,7 @@ A caller's abbreviations:
 Joining:
 - A token that's replaced by the text that it had counts as unedited. One that's removed and inserted again is an edit.
 - A token that the user gives is never split or changed. With a letter or a digit in it, it's a word, unless it's one of the endings above, which cling to the left.
+- A token of marks that starts with an opening bracket and ends with a closing one, such as `[...]` or `(?)`, is spaced on each side as the bracket there would be, whether it's supplied or from a list of abbreviations.
 - A fresh space is one plain space, even where the original had a tab or two spaces.
 - A dash, a symbol or a quotation mark faces the way that it did in the original, and so does one of its kind that replaces it. Currency signs are one kind, marks such as % and … are another, and the other symbols are a third. A bracket that touched a word, as in author(s), touches that word's replacement.
 - Where several tokens are replaced at once, a quotation mark replaces another only if it has the same rank among their quotation marks, counted from both ends, or from either end if it's the same mark. Otherwise it's a new one.

@@ -140,12 +140,13 @@ In those rules:
 - A token is unedited if it has an original token's place, and the same text. That may not be every token that you left alone: a splice can shift the ones inside its run, and `set_tokens` has to guess (see "What a whole list can't show").
 - The words are exactly the tokens with a letter or a digit, other than the endings `n't 's 'm 'd 'll 're 've`, in any case and with either apostrophe.
 - Those endings and `) ] } . , ; : ! ?` are closing marks, and `( [ {` are opening ones.
+- A token of marks that starts with an opening bracket and ends with a closing one, such as `[...]`, is an opening mark to the token before it, and a closing mark to the one after.
 - `“ ‘ « ‹` are opening marks and `” ’ » ›` closing ones. The proof leaves out an unedited one whose spacing in the original could mean that it faced the other way, as in the German `„ja“`, and a `’` that replaces such a mark, as in `’cause`.
 
 ## What's only tested
 - **Where a text is cut,** and so that decimals, abbreviations and addresses stay whole. Besides examples, these are drawn at random and put among drawn marks and words. NOTES.md says which forms count.
 - **That your abbreviations are found,** and so keep their periods, along with which prefixes count and which of two wins. Besides examples, generated texts and lists are compared with a plain model.
-- **The other marks:** which way straight quotation marks, dashes and symbols face, the curly marks that the proof leaves out, and what kind a mark such as `¿` or `。` is. These are rules of thumb, tested on examples and on generated quotations and splices. Nor does any proof say how a token of several marks, such as `[...]`, is spaced.
+- **The other marks:** which way straight quotation marks, dashes and symbols face, the curly marks that the proof leaves out, and what kind a mark such as `¿` or `。` is. These are rules of thumb, tested on examples and on generated quotations and splices. Nor does any proof say how any other token of several marks, such as `?!`, is spaced. Beside these marks, a token such as `[...]` is compared with its brackets, on generated edits.
 - **Where a line break goes** next to an edit. Generated texts and edits are compared with a plain model, for this and the proved rules.
 - **How a move is spaced,** beyond the proved rules: which line it joins, what parts whole lines, the gap that it leaves, its edited inner spacing, and that its marks face as they did. Generated moves are compared with a plain model, with removals, and with the text from before they were moved back.
 - **That a batch of splices gives the same text as making them singly,** on generated batches. Which `EditError` a bad edit gets is tested on examples.

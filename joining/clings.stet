@@ -24,6 +24,7 @@ pub fn clings_of(original: [Piece], entries: [Entry]) -> List<Cling> {
       :right
     }
     :closing => :left
+    :bracketed => touching(follows_its_word(habits, entries, kinds, at), false)
     :quote => quotes[at]
     :dash | :currency | :trailing | :symbol => entries[at].facing else {
       match inherited_habit(habits, entries, kinds, at) {

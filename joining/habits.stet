@@ -77,23 +77,30 @@ table tight_side(touches_left: Bool, touches_right: Bool) -> Cling {
 pub fn inherited_habit(habits: [Habit], entries: [Entry], kinds: [Kind], at: Size) -> Habit? {
   require at < entries.size and kinds.size == entries.size
   claim if result is some(habit) {
-    habit.kind == kinds[at] and entries[at].slot is some(slot) and habits.get(slot) == habit
+    are_alike(habit.kind, kinds[at])
+      and entries[at].slot is some(slot)
+      and habits.get(slot) == habit
   }
 
   slot = try entries[at].slot
   habit = habits.get(slot) else panic("a slot is in the original")
-  if habit.kind != kinds[at] { return none }
+  if not are_alike(habit.kind, kinds[at]) { return none }
   for earlier in reverse 0..at {
     if entries[earlier].slot != slot { break }
-    if kinds[earlier] == habit.kind { return none }
+    if are_alike(habit.kind, kinds[earlier]) { return none }
   }
 
   habit
 }
 
+// Only an opening bracket's left side goes by habit, and there (?) is just like one.
+fn are_alike(a: Kind, b: Kind) -> Bool {
+  a == b or (a is :opening | :bracketed and b is :opening | :bracketed)
+}
+
 fn ends_a_word(habit: Habit) -> Bool {
   match habit.kind {
-    :word | :closing => true
+    :word | :closing | :bracketed => true
     :opening | :dash => false
     :quote | :currency | :trailing | :symbol => habit.leans_left
   }
@@ -101,7 +108,7 @@ fn ends_a_word(habit: Habit) -> Bool {
 
 fn starts_a_word(habit: Habit) -> Bool {
   match habit.kind {
-    :word | :opening => true
+    :word | :opening | :bracketed => true
     :closing | :dash => false
     :quote | :currency | :trailing | :symbol => habit.leans_right
   }

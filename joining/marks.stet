@@ -18,11 +18,13 @@ pub table Cling       | to_left: Bool | to_right: Bool | pulls_left: Bool | pull
 }
 
 // The endings of contractions count as closing marks, and slashes as dashes. A trailing mark is a
-// symbol that usually follows its word, such as % or an ellipsis.
-pub type Kind = word | opening | closing | quote | dash | currency | trailing | symbol
+// symbol that usually follows its word, such as % or an ellipsis. A bracketed one, such as [...],
+// closes what it opens.
+pub type Kind = word | opening | closing | bracketed | quote | dash | currency | trailing | symbol
 
 pub fn kind_of(token: Str) -> Kind {
   claim (result == :word) == (has_letter_or_digit(token) and not spells_an_ending(token))
+  claim (result == :bracketed) == is_in_brackets(token)
   claim if spells_an_ending(token) { result == :closing }
   claim if token is "(" | "[" | "\{" { result == :opening }
   claim if token is ")" | "]" | "}" | "." | "," | ";" | ":" | "!" | "?" { result == :closing }
@@ -30,6 +32,7 @@ pub fn kind_of(token: Str) -> Kind {
 
   if is_ending(token) { return :closing }
   if token.chars.any(is_word_char) { return :word }
+  if has_brackets_around(token) { return :bracketed }
 
   mark = first_char(token)
   match mark {
@@ -56,6 +59,12 @@ pub fn kind_of(token: Str) -> Kind {
 }
 
 pub fn first_char(token: Str) -> Char { token.chars.first() else panic("no token is empty") }
+
+fn has_brackets_around(token: Str) -> Bool {
+  unicode.category(first_char(token)) == :open_punctuation
+    and token.char_list().last() is some(last)
+    and unicode.category(last) == :close_punctuation
+}
 
 fn is_ending(token: Str) -> Bool {
   claim result == spells_an_ending(token)
@@ -86,9 +95,10 @@ pub spec fn is_closing_quote(token: Str) -> Bool { token is "”" | "’" | "»"
 
 // Whether a token is marks, from an opening bracket to a closing one.
 pub spec fn is_in_brackets(token: Str) -> Bool {
+  chars = token.chars.remaining()
   not has_letter_or_digit(token)
-    and (token.chars.first() is some(first) and unicode.category(first) == :open_punctuation)
-    and (token.chars.last() is some(last) and unicode.category(last) == :close_punctuation)
+    and (chars.first() is some(first) and unicode.category(first) == :open_punctuation)
+    and (chars.last() is some(last) and unicode.category(last) == :close_punctuation)
 }
 
 spec fn has_letter_or_digit(token: Str) -> Bool {
