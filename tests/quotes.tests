@@ -76,6 +76,25 @@ test "a mark after a dash closes, though its partner is part of a word" {
   expect replaced("'Tis so—' he said", 4, "she") == "'Tis so—' she said"
 }
 
+test "an unedited mark faces the dash or the ellipsis that it touched, against its shape" {
+  expect replaced("„Warte …“\n\nEr ging.", 4, "Sie") == "„Warte …“\n\nSie ging."
+  expect replaced("“Wait—“\n\nHe left.", 4, "She") == "“Wait—“\n\nShe left."
+  expect replaced("»Warte …« sagte er.", 4, "rief") == "»Warte …« rief er."
+  expect replaced("Er ging.\n\n»… und dann?«", 2, "!") == "Er ging!\n\n»… und dann?«"
+}
+
+test "a new curly mark beside a dash or an ellipsis goes by its shape" {
+  expect replaced("Wait—” he said", 2, "“") == "Wait— “he said"
+  expect replaced("so “… and", 1, "’") == "so’ … and"
+  expect inserted("Wait … he said", 2, "“") == "Wait … “he said"
+}
+
+test "a mark with a space inside it goes by its shape, though it touches a mark outside" {
+  expect replaced("dit (« oui »).", 3, "non") == "dit («non»)."
+  expect replaced("« oui »/« non »", 3, "ou") == "« oui » ou « non »"
+  expect removed("dit *« oui »", 1) == "dit « oui »"
+}
+
 const quotable: List<Text> = ["a", "5", "n't", "?", ".", ",", "(", ")", "—", "/", "*", "$", "..."]
 
 test "whatever a quotation starts and ends with, its marks keep their sides" {
