@@ -108,6 +108,36 @@ test "whatever a quotation starts and ends with, its marks keep their sides" {
   expect prose.join() == "new {quotation} new {quotation} new"
 }
 
+// English, German, Swedish and Danish marks, and those that a word processor curled the wrong way.
+const pairs_of_marks: List<Text> = [
+  "\"\"", "''", "“”", "‘’", "«»", "„“", "‚‘", "»«", "›‹", "””", "““", "’‘",
+]
+
+fn enclosed(marks: Str, inside: Str) -> Text {
+  [opening, closing] = marks.char_list() else panic("marks come in pairs")
+  "{opening}{inside}{closing}"
+}
+
+fn expect_spacing_kept(quotation: Str, space: Str) {
+  var prose = wordsplit.split("old{space}{quotation}{space}old")
+  prose.replace(0, "new")
+  prose.replace(prose.size() - 1, "new")
+  expect prose.join() == "new{space}{quotation}{space}new"
+}
+
+test "in any style, marks that touch a dash, an ellipsis or a sign keep their sides" {
+  edge = each("—", "–", "-", "--", "…", "...", "....", ". . .", "%", "€")
+  inside = edge + each("so", " so ") + edge
+  quotation = enclosed(each(pairs_of_marks), each(inside, enclosed("›‹", inside)))
+  expect_spacing_kept(quotation, each(" ", "\n", "\n\n"))
+}
+
+test "whatever a quoted paragraph holds, replacing the words around it keeps its breaks" {
+  edge = each(quotable + ["😀", "…", "¿", "[", "‹", "›", "\""])
+  quotation = enclosed(each(pairs_of_marks), edge + each("", "so", " so ") + edge)
+  expect_spacing_kept(quotation, each("\n\n", "\r\n \r\n"))
+}
+
 test "a mark with a space inside it still faces its quotation" {
   expect replaced(`say " hi ".`, 2, "bye") == `say "bye".`
   expect replaced(`say (" hi ") now`, 3, "bye") == `say ("bye") now`
