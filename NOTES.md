@@ -15,6 +15,7 @@ None.
 9. A batch without moves gives the same text as its edits made singly, from the text's end to its start.
 10. My abbreviations keep their periods.
 11. Text that has none of my abbreviations is cut exactly as it is without a list.
+12. Replacing one word with another keeps the paragraph break beside it, unless a mark that really opens or closes has to cling across it.
 
 ## Other rules
 Splitting:
@@ -43,6 +44,7 @@ Joining:
 - A token of marks that starts with an opening bracket and ends with a closing one, such as `[...]` or `(?)`, is spaced on each side as the bracket there would be, whether it's supplied or from a list of abbreviations.
 - A fresh space is one plain space, even where the original had a tab or two spaces.
 - A dash, a symbol or a quotation mark faces the way that it did in the original, and so does one of its kind that replaces it. Currency signs are one kind, marks such as % and … are another, and the other symbols are a third. A bracket that touched a word, as in author(s), touches that word's replacement.
+- An unedited quotation mark that touched a dash, an ellipsis or a sign such as % or € on one side, perhaps with other quotation marks between, and had whitespace on the other, faces the side that it touched, even against its English shape. If that whitespace had a blank line, it does so whatever it touched.
 - Where several tokens are replaced at once, a quotation mark replaces another only if it has the same rank among their quotation marks, counted from both ends, or from either end if it's the same mark. Otherwise it's a new one.
 - A new —, -- or / touches both neighbors, a new ellipsis or % touches the left one, and a new currency sign or # touches its number. Most other new symbols, and a lone -, get spaces.
 - New curly quotation marks go by their shape as in English, even in place of a mark that faced the other way. Only ’ keeps that side, for ’cause. New straight ones take turns to open and close, and a spare ' after an s is a possessive.

@@ -3,6 +3,7 @@
 
 import ../text/spaced { Piece }
 import ./entries { Entry }
+import ./line_breaks { has_blank_line }
 import ./marks { Cling, Kind, kind_of }
 import ./rules { touches }
 
@@ -20,6 +21,7 @@ pub data Habit {
 pub spec fn are_habits_of(habits: [Habit], original: [Piece]) -> Bool {
   habits.size == original.size and every at, habit in habits {
     habit.kind == kind_of(original[at].token)
+      and habit.tight_side == tight_side(touches(original, at), touches(original, at + 1))
       and may_lean_left(original, at, habit.leans_left)
       and may_lean_right(original, at, habit.leans_right)
   }
@@ -70,6 +72,33 @@ table tight_side(touches_left: Bool, touches_right: Bool) -> Cling {
   true  | false => :left
   false | true  => :right
   _     | _     => :neither
+}
+
+// The side that a quotation mark faced, if it touched only that one, and that shows even where it
+// leans on no word. It doesn't in (« oui »), whose marks touch what's outside them.
+pub fn evident_side(original: [Piece], habits: [Habit], slot: Size) -> Cling? {
+  require slot < original.size and habits.size == original.size
+  claim if result is some(side) { side == habits[slot].tight_side and side is :left | :right }
+
+  side = habits[slot].tight_side
+  (step, spaced) = match side {
+    :left => (-1, slot + 1)
+    :right => (1, slot)
+    else => return none
+  }
+
+  if original.get(spaced) is some(piece) and has_blank_line(piece.space) { return side }
+
+  var touched = slot + step
+  while 0 < touched < habits.size - 1 and habits[touched].kind == :quote { touched += step }
+  is_evident = match try habits.get(touched)?.kind {
+    :trailing | :currency => true
+    :dash => original[touched].token is not "/" | "\\"
+    // This is an ellipsis too, if it's written as . . .
+    else => original[touched].token == "." and original.get(touched + step)?.token == "."
+  }
+
+  if is_evident { side } else { none }
 }
 
 // A mark has the habit of the original token that it is, or that it replaced, if they're of one

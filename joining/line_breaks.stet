@@ -89,6 +89,9 @@ pub fn breaks_in(original: [Piece], space: Space) -> Int {
   count_line_breaks((original.get(at) else panic("a space is in the original")).space)
 }
 
+// A blank line ends a paragraph.
+pub fn has_blank_line(space: Str) -> Bool { count_line_breaks(space) >= 2 }
+
 pub fn count_line_breaks(space: Str) -> Int {
   claim if space == "" { result == 0 }
 

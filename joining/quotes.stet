@@ -7,7 +7,7 @@
 import unicode
 import ../text/spaced { Piece }
 import ./entries { Entry }
-import ./habits { Habit, inherited_habit }
+import ./habits { Habit, evident_side, inherited_habit }
 import ./marks { Cling, Kind, first_char, is_closing_quote, is_opening_quote }
 
 // Marks are paired only within their family.
@@ -20,7 +20,7 @@ pub fn quote_clings(
   kinds: [Kind],
   habits: [Habit],
 ) -> List<Cling> {
-  require kinds.size == entries.size
+  require kinds.size == entries.size and habits.size == original.size
   claim result.size == entries.size
   claim follow_shapes(result, original, entries, kinds, habits)
 
@@ -68,13 +68,16 @@ pub spec fn follow_shapes(
 }
 
 // The side that a curly mark's shape gives it, unless it may follow the original's mark
-// there, and that leaned the other way.
+// there, and that may have faced the other way.
 spec fn shape_cling(original: [Piece], entry: Entry, habits: [Habit]) -> Cling? {
   habit = if has_a_new_shape(original, entry) { none } else { habits.get(entry.slot else -1) }
-  leaned_left = habit is some(Habit { kind: :quote, leans_left: true, leans_right: false, .. })
-  leaned_right = habit is some(Habit { kind: :quote, leans_left: false, leans_right: true, .. })
-  if is_opening_quote(entry.token) and not leaned_left { return :right }
-  if is_closing_quote(entry.token) and not leaned_right { :left } else { none }
+  is_unedited = original.get(entry.slot else -1)?.token == entry.token
+  faced_left = habit is some(Habit { kind: :quote, leans_left: true, leans_right: false, .. })
+    or (is_unedited and habit?.tight_side == :left)
+  faced_right = habit is some(Habit { kind: :quote, leans_left: false, leans_right: true, .. })
+    or (is_unedited and habit?.tight_side == :right)
+  if is_opening_quote(entry.token) and not faced_left { return :right }
+  if is_closing_quote(entry.token) and not faced_right { :left } else { none }
 }
 
 // Returns :neither for a mark that only pairing can settle.
@@ -86,7 +89,7 @@ fn settled_cling(
   at: Size,
 ) -> Cling {
   require at < entries.size and kinds.size == entries.size
-  proved require kinds[at] == :quote
+  proved require kinds[at] == :quote and habits.size == original.size
   claim if shape_cling(original, entries[at], habits) is some(cling) { result == cling }
 
   // For an unedited mark the original comes before the shape, since “ closes a quotation in German.
@@ -95,6 +98,13 @@ fn settled_cling(
       and habit.leans_left != habit.leans_right
       and not has_a_new_shape(original, entries[at]) {
     return if habit.leans_left { :left } else { :right }
+  }
+
+  if inherited is not none
+      and entries[at].slot is some(slot)
+      and original.get(slot)?.token == entries[at].token
+      and evident_side(original, habits, slot) is some(side) {
+    return side
   }
 
   match unicode.category(first_char(entries[at].token)) {
