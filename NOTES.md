@@ -47,7 +47,7 @@ Joining:
 - An unedited quotation mark that touched a dash, an ellipsis or a sign such as % or € on one side, perhaps with other quotation marks between, and had whitespace on the other, faces the side that it touched, even against its English shape. If that whitespace had a blank line, it does so whatever it touched.
 - Where several tokens are replaced at once, a quotation mark replaces another only if it has the same rank among their quotation marks, counted from both ends, or from either end if it's the same mark. Otherwise it's a new one.
 - A new —, -- or / touches both neighbors, a new ellipsis or % touches the left one, and a new currency sign or # touches its number. Most other new symbols, and a lone -, get spaces.
-- New curly quotation marks go by their shape as in English, even in place of a mark that faced the other way. Only ’ keeps that side, for ’cause. New straight ones take turns to open and close, and a spare ' after an s is a possessive.
+- New curly quotation marks go by their shape as in English, even in place of a mark that faced the other way. Only ’ keeps that side, for ’cause. New straight ones take turns to open and close, even one that starts the text or follows an opening bracket, and a spare ' after an s is a possessive.
 - A line break next to an edit stays, unless a mark has to cling across it.
 - Tokens that replace others stay on their line. Where removed tokens had several line breaks around them, the widest is kept, unless that's at an end of the text.
 - Tokens that are inserted at a line break start the next line, unless the first of them clings to the left. To add words to the end of a line, splice them in with its last token.

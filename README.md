@@ -37,6 +37,11 @@ An edit fails with an `EditError` if its position is out of range, or a token is
 
 Splitting and joining 1.4 MB of text takes about 0.2 s and 90 MB of memory, and both grow in proportion.
 
+## Straight quotation marks
+A straight mark has no shape to go by, so new ones take turns to open and close, and a spare `'` after an s is a possessive.
+
+**Tokens can't always show which mark is the odd one.** A new mark that starts the text opens, and the next closes. So with no original, the tokens of `'Cause he said 'hi' to me` give `'Cause he said' hi 'to me`. Of several marks after an s, the last is taken for the possessive.
+
 ## Your own abbreviations
 Pass a list of the abbreviations that the package doesn't know. It adds to the built-in ones, for that split alone.
 

@@ -58,6 +58,8 @@ pub fn kind_of(token: Str) -> Kind {
   }
 }
 
+pub fn is_straight_quote(token: Str) -> Bool { token is "\"" | "'" | "`" }
+
 pub fn first_char(token: Str) -> Char { token.chars.first() else panic("no token is empty") }
 
 fn has_brackets_around(token: Str) -> Bool {

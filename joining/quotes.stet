@@ -8,7 +8,7 @@ import unicode
 import ../text/spaced { Piece }
 import ./entries { Entry }
 import ./habits { Habit, evident_side, inherited_habit }
-import ./marks { Cling, Kind, first_char, is_closing_quote, is_opening_quote }
+import ./marks { Cling, Kind, first_char, is_closing_quote, is_opening_quote, is_straight_quote }
 
 // Marks are paired only within their family.
 const families: List<Text> = ["\"“”", "'‘’", "`"]
@@ -31,7 +31,7 @@ pub fn quote_clings(
   })
 
   for family in families {
-    var unsettled = List<Size>(), was_open = false
+    var unsettled = List<Size>(), was_open = false, was_new = false
     for at, entry in entries {
       invariant every spare in unsettled { spare < at and clings[spare] == :neither }
 
@@ -39,13 +39,22 @@ pub fn quote_clings(
       if clings[at] == :neither {
         unsettled.push(at)
       } else {
-        take_turns(edit clings, entries, unsettled, was_open, next_closes: clings[at] == :left)
+        take_turns(
+          edit clings,
+          entries,
+          unsettled,
+          was_open,
+          was_new,
+          next_closes: clings[at] == :left,
+        )
         unsettled.clear()
         was_open = clings[at] == :right
+        was_new =
+          is_straight_quote(entry.token) and inherited_habit(habits, entries, kinds, at) is none
       }
     }
 
-    take_turns(edit clings, entries, unsettled, was_open, next_closes: false)
+    take_turns(edit clings, entries, unsettled, was_open, was_new, next_closes: false)
   }
 
   clings
@@ -144,15 +153,17 @@ fn take_turns(
   entries: [Entry],
   unsettled: [Size],
   was_open: Bool,
+  was_new: Bool,
   next_closes: Bool,
 ) {
   require clings.size == entries.size
   proved require every at in unsettled { at < entries.size }
   claim every at, cling in old clings { unsettled.has(at) or clings[at] == cling }
 
-  // A mark that opens and is never closed, as in 'cause, mustn't turn the later pairs inside out.
+  // An old mark that opens and is never closed, as in 'cause, mustn't turn the later pairs inside
+  // out. A new straight one just takes its turn.
   is_odd = unsettled.size % 2 == 1
-  var is_open = was_open and (is_odd or next_closes)
+  var is_open = was_open and (was_new or is_odd or next_closes)
 
   has_spare = is_odd == (is_open == next_closes)
   possessive = if has_spare {

@@ -9,6 +9,11 @@ test "a mark that starts the text takes its turn, though an odd one comes later"
   expect afresh(text) == text
 }
 
+// The README gives this as a limit.
+test "it does so even where it's the odd one itself" {
+  expect afresh("'Cause he said 'hi' to me") == "'Cause he said' hi 'to me"
+}
+
 const sentences: List<Text> = [
   "'No,' she said.", "He said 'go on'.", "('Why?' he said.)", "It rained.",
 ]
