@@ -9,6 +9,7 @@ import ../text/spaced { Piece }
 import ./entries { Entry }
 import ./habits { Habit, evident_side, inherited_habit }
 import ./marks { Cling, Kind, first_char, is_closing_quote, is_opening_quote, is_straight_quote }
+import ./turns { Mark, in_turns }
 
 // Marks are paired only within their family.
 const families: List<Text> = ["\"“”", "'‘’", "`"]
@@ -31,30 +32,22 @@ pub fn quote_clings(
   })
 
   for family in families {
-    var unsettled = List<Size>(), was_open = false, was_new = false
+    var marks = List<Mark>()
     for at, entry in entries {
-      invariant every spare in unsettled { spare < at and clings[spare] == :neither }
-
       if kinds[at] != :quote or not family.chars.has(first_char(entry.token)) { continue }
-      if clings[at] == :neither {
-        unsettled.push(at)
-      } else {
-        take_turns(
-          edit clings,
-          entries,
-          unsettled,
-          was_open,
-          was_new,
-          next_closes: clings[at] == :left,
-        )
-        unsettled.clear()
-        was_open = clings[at] == :right
-        was_new =
-          is_straight_quote(entry.token) and inherited_habit(habits, entries, kinds, at) is none
-      }
+      is_new =
+        is_straight_quote(entry.token) and inherited_habit(habits, entries, kinds, at) is none
+      marks.push(Mark {
+        at,
+        side: clings[at],
+        is_new,
+        may_be_possessive: may_be_possessive(entries, at),
+      })
     }
 
-    take_turns(edit clings, entries, unsettled, was_open, was_new, next_closes: false)
+    for Mark { at, side, .. } in in_turns(marks) {
+      if clings.get(at) == :neither { clings[at] = side }
+    }
   }
 
   clings
@@ -144,42 +137,6 @@ table agreed(by_spacing: Cling, by_neighbors: Cling) -> Cling {
   :right   | :left  => :neither
   :neither | _      => by_neighbors
   _        | _      => by_spacing
-}
-
-// Settles the marks that lie between two settled ones of their family. `was_open` says whether the
-// one before them opens, and `next_closes` whether the one after them closes.
-fn take_turns(
-  edit clings: [Cling],
-  entries: [Entry],
-  unsettled: [Size],
-  was_open: Bool,
-  was_new: Bool,
-  next_closes: Bool,
-) {
-  require clings.size == entries.size
-  proved require every at in unsettled { at < entries.size }
-  claim every at, cling in old clings { unsettled.has(at) or clings[at] == cling }
-
-  // An old mark that opens and is never closed, as in 'cause, mustn't turn the later pairs inside
-  // out. A new straight one just takes its turn.
-  is_odd = unsettled.size % 2 == 1
-  var is_open = was_open and (was_new or is_odd or next_closes)
-
-  has_spare = is_odd == (is_open == next_closes)
-  possessive = if has_spare {
-    unsettled.last_where(at => may_be_possessive(entries, at))
-  } else {
-    none
-  }
-
-  for at in unsettled {
-    if at == possessive {
-      clings[at] = :left
-    } else {
-      clings[at] = if is_open { :left } else { :right }
-      is_open = not is_open
-    }
-  }
 }
 
 // Whether a mark could be the apostrophe in "the dogs' bowls".
