@@ -1,5 +1,6 @@
 // Checks which way new straight quotation marks face, when there are odd marks around them.
-import wordsplit
+import wordsplit { Edit }
+import ./edits { applied, spliced }
 import ./model { pick }
 
 fn afresh(text: Str) -> Text { wordsplit.join(wordsplit.split(text).tokens()) }
@@ -35,4 +36,76 @@ const pieces: List<Text> = ["'", "'", "\"", "go", "boys", ",", "(", ")", "—"]
 test "a word in front of the first mark changes nothing after it" (numbers: List<u8>) {
   tokens: List<Text> = [each("'", "\""), "No"] + numbers.map(number => pick(pieces, number))
   expect wordsplit.join(["So"] + tokens) == "So " + wordsplit.join(tokens)
+}
+
+// In `marked`, each token to be inserted stands between < and >. Expects a batch, single edits and
+// a whole list each to give that text.
+fn expect_as_marked(marked: Str) {
+  var text = "", edits = List<Edit>()
+  for index, part in marked.split_in(ascii_set("<>")).list() {
+    if index % 2 == 0 {
+      text.add(part)
+    } else {
+      at = wordsplit.split(text).size()
+      edits.push(:splice(at, at, wordsplit.split(part).tokens()))
+    }
+  }
+
+  var at_once = wordsplit.split(text), singly = copy at_once, by_list = copy at_once
+  at_once.apply(edits)
+  for change in reverse edits {
+    if change is :splice(start, end, tokens) { singly.splice(start, end, tokens) }
+  }
+
+  by_list.set_tokens(at_once.tokens())
+  expected = marked.replace("<", "").replace(">", "")
+  expect at_once.join() == expected
+  expect singly.join() == expected
+  expect by_list.join() == expected
+}
+
+test "a mark in another paragraph doesn't turn a new pair around" {
+  rest = each(".", " to me.\n\nThe boys' dog left.")
+  expect spliced("It was '99.\n\nHe said hello{rest}", 7, 8, ["'", "hello", "'"])
+    == "It was '99.\n\nHe said 'hello'{rest}"
+  expect_as_marked("It was '99.\n\nHe said <'>hello<'>{rest}")
+  expect spliced("\"It was late.\n\nHe said hello.", 7, 8, ["\"", "hello", "\""])
+    == "\"It was late.\n\nHe said \"hello\"."
+}
+
+test "a new pair interrupts a quotation that opens and closes in its paragraph" {
+  expect spliced("It was '99.\n\n'Go home now.'", 8, 8, [",", "'", "he", "said", ",", "'"])
+    == "It was '99.\n\n'Go home,' he said, 'now.'"
+  expect_as_marked("'Go\nhome,<'> he said, <'>and<'> (a sigh) <'>stay\nthere.'")
+}
+
+test "otherwise it opens and then closes" {
+  expect_as_marked(
+    each(
+      "'One.\n\nHe said <'>hello<'> to me.\n\nTwo.'",
+      "It was '99. He said <'>hello<'>.",
+      "He says <'>hello<'> to the boys' dog.",
+      "He said <'>the boys' dog<'> to the girls' cat.",
+      "I wrote <'>he said 'hi' twice<'> there.",
+      "Type <'>?<'> for help.",
+      "The <'>(<'> sign opens.",
+    )
+  )
+}
+
+test "marks that aren't a pair in one paragraph still go by the marks around them" {
+  expect_as_marked(
+    each(
+      "'One.\n\nTwo,<'> he said.",
+      "He said, <'>One.\n\nTwo,<'> and left.",
+      "'One.<'>\n\n<'>Two.'",
+      "'One<'.>\n\n<'>Two'.",
+      "'One.<'>\n\nHe said, 'Two.<'>\n\nThree.",
+      "'Hi,<'> he said. 'Go,<'> she said.",
+      "So <'>Hi,' he said. <'>Go,' she said.",
+      "The dogs<'> bowls say 'hi' to the cats<'> toys.",
+      "'One.\n\nTwo.<'>\n\nHe said <'>hello<'> to me.",
+      "'One.\n\nHe said <'>hello<'> to me.\n\nTwo,<'> he said.",
+    )
+  )
 }
