@@ -1,7 +1,7 @@
 // Checks which way new straight quotation marks face, when there are odd marks around them.
 import wordsplit { Edit }
 import ./edits { applied, spliced }
-import ./model { pick }
+import ./model { pick, prose_of }
 
 fn afresh(text: Str) -> Text { wordsplit.join(wordsplit.split(text).tokens()) }
 
@@ -108,4 +108,72 @@ test "marks that aren't a pair in one paragraph still go by the marks around the
       "'One.\n\nHe said <'>hello<'> to me.\n\nTwo,<'> he said.",
     )
   )
+}
+
+const odd_paragraphs: List<Text> = [
+  "It was '99.",
+  "So 'it was late.",
+  "The boys' dog left.",
+  "That's all,' he said.",
+  "Rock ' roll",
+  "The dogs",
+]
+
+const blank_lines: List<Text> = ["\n\n", "\r\n\r\n", "\n \n\n  "]
+
+type Paragraph = odd(u8) | quoted(u8, u8)
+
+// Marks a new pair around any of a sentence's tokens, even its first and its last.
+fn with_a_pair(first: u8, count: u8) -> Text {
+  var tokens: List<Text> = ["He", "says", "yes", "twice", "."]
+  start = Int(first) % 4
+  tokens[start] = "<'>" + tokens[start]
+  tokens[start + Int(count) % (tokens.size - start)].add("<'>")
+  tokens.join(" ").replace(" .", ".")
+}
+
+test "each paragraph's new pair opens and closes, among any odd marks" (
+  paragraphs: List<Paragraph>,
+  blank: u8,
+) {
+  texts = paragraphs.first_items(8).map(paragraph => match paragraph {
+    :odd(number) => pick(odd_paragraphs, number)
+    :quoted(first, count) => with_a_pair(first, count)
+  })
+
+  expect_as_marked(texts.join(pick(blank_lines, blank)).replace("'", each("'", "\"", "`")))
+}
+
+// Puts a mark before or after a token, on that token's line.
+fn add_mark(edit prose: wordsplit.Prose, at: Int, is_after: Bool) {
+  token = prose.tokens()[at]
+  prose.splice(at, at + 1, if is_after { [token, "'"] } else { ["'", token] })
+}
+
+test "any paragraph with new marks is spaced as if it stood alone" (
+  texts: [List<u8>; 3],
+  own_marks: [(u8, Bool); 3],
+  other_marks: List<(u8, Bool)>,
+) {
+  (before, own, after) = (prose_of(texts[0]), "A {prose_of(texts[1])} z", prose_of(texts[2]))
+  var alone = wordsplit.split(own.replace("\n", " "))
+  var among = wordsplit.split("{before} dogs\n\n{alone.join()}\n\nSo {after}")
+  var offset = wordsplit.split("{before} dogs").size()
+  for (position, is_after) in own_marks[..each(2, 3)] {
+    at = Int(position) % alone.size()
+    if alone.get(at) == "'" { return }  // It would be unclear which of the two is the new one.
+    add_mark(edit alone, at, is_after)
+    add_mark(edit among, offset + at, is_after)
+  }
+
+  for (position, is_later) in other_marks.first_items(4) {
+    if is_later {
+      add_mark(edit among, among.size() - 1, false)
+    } else {
+      add_mark(edit among, Int(position) % offset, false)
+      offset += 1
+    }
+  }
+
+  expect among.spaces()[offset + 1..offset + alone.size()] == alone.spaces()[1..alone.size()]
 }
