@@ -1,7 +1,7 @@
 # Notes
 
 ## Open questions about the spec
-None.
+- **Which two marks are the pair, when one is inserted right at a paragraph break?** It could end one paragraph or start the next, so rule 13 needs a guess there. The guess is the side where it makes whole pairs. Where that doesn't settle it, other paragraphs still have a say (see "Joining" below). README.md gives the limit, and how to avoid it.
 
 ## Rules that must always hold
 1. If I edit nothing, I get my text back exactly.
@@ -16,6 +16,7 @@ None.
 10. My abbreviations keep their periods.
 11. Text that has none of my abbreviations is cut exactly as it is without a list.
 12. Replacing one word with another keeps the paragraph break beside it, unless a mark that really opens or closes has to cling across it.
+13. A pair of quotation marks that I add within one paragraph faces the same way, whatever the other paragraphs hold.
 
 ## Other rules
 Splitting:
@@ -48,6 +49,10 @@ Joining:
 - Where several tokens are replaced at once, a quotation mark replaces another only if it has the same rank among their quotation marks, counted from both ends, or from either end if it's the same mark. Otherwise it's a new one.
 - A new —, -- or / touches both neighbors, a new ellipsis or % touches the left one, and a new currency sign or # touches its number. Most other new symbols, and a lone -, get spaces.
 - New curly quotation marks go by their shape as in English, even in place of a mark that faced the other way. Only ’ keeps that side, for ’cause. New straight ones take turns to open and close, even one that starts the text or follows an opening bracket, and a spare ' after an s is a possessive.
+- A blank line ends a paragraph. Several new straight marks of one kind in a paragraph are settled from that paragraph alone. A lone one takes its turn in the whole text.
+- A new pair interrupts a quotation of its own kind that opens and closes in its paragraph. Otherwise it opens and then closes.
+- Two new marks aren't a pair if their neighbors say otherwise, as in `6", or 7".`, or if old marks lie between them and each could be a possessive or an old mark's missing partner. A paragraph's only two are a pair around bare punctuation too, as in `"?"`.
+- A straight mark that's inserted at a paragraph break goes to the side where it makes whole pairs. If neither does, as with an odd number of new marks, it goes to the side that it faces in the whole text.
 - A line break next to an edit stays, unless a mark has to cling across it.
 - Tokens that replace others stay on their line. Where removed tokens had several line breaks around them, the widest is kept, unless that's at an end of the text.
 - Tokens that are inserted at a line break start the next line, unless the first of them clings to the left. To add words to the end of a line, splice them in with its last token.

@@ -40,6 +40,12 @@ Splitting and joining 1.4 MB of text takes about 0.2 s and 90 MB of memory, and 
 ## Straight quotation marks
 A straight mark has no shape to go by, so new ones take turns to open and close, and a spare `'` after an s is a possessive.
 
+When you add both marks of a pair within one paragraph, no other paragraph has a say in how they face. A blank line ends a paragraph. A lone new mark can still close a quotation from an earlier one.
+
+**A new pair interrupts only a quotation of its own kind that opens and closes in its paragraph,** as when `'Go home now.'` becomes `'Go home,' he said, 'now.'` Otherwise it opens and then closes, even inside a quotation of several paragraphs. To interrupt one of those, use curly marks. In one paragraph, `'99` and a later `boys'` look like a quotation too.
+
+**A mark that's inserted right at a paragraph break could belong to either side.** It goes where it makes whole pairs with the other new marks, even if you meant it to complete an old quotation. If those paragraphs also get an odd new mark, or the pair encloses old marks that lack a partner, it may go to the wrong side. To say which paragraph you mean, splice the mark in with that paragraph's first or last token.
+
 **Tokens can't always show which mark is the odd one.** A new mark that starts the text opens, and the next closes. So with no original, the tokens of `'Cause he said 'hi' to me` give `'Cause he said' hi 'to me`. Of several marks after an s, the last is taken for the possessive.
 
 ## Your own abbreviations

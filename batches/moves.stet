@@ -26,7 +26,7 @@ pub fn rearranged(
   claim are_entries_of(result, original)
   claim bare(result) == parts.flat_map(part => brought(bare(old entries), part))
 
-  old_clings = clings_of(original, entries)
+  old_clings = clings_of(original, layout, entries)
   keep_facings(original, edit entries, old_clings, parts)
   places = settle(original, edit layout, edit entries, old_clings, Set())
   partings = parts.map(part => parting_of(original, layout, places, try part.move()))
@@ -35,7 +35,7 @@ pub fn rearranged(
   prove bare(entries) == bare(old entries)
   var moved = arranged(entries, parts)
   spec unsettled = moved
-  clings = clings_of(original, moved)
+  clings = clings_of(original, layout, moved)
   new_places = settle(original, edit layout, edit moved, clings, vacated)
   prove bare(moved) == bare(unsettled)
 

@@ -4,19 +4,19 @@ import unicode
 import ../text/spaced { Piece }
 import ./entries { Entry, are_entries_of }
 import ./habits { Habit, habits_of, inherited_habit }
+import ./line_breaks { Space }
 import ./marks { Cling, Kind, first_char, kind_of }
-import ./quotes { quote_clings }
+import ./quotes { face_quotes }
 import ./rules { may_cling }
 
-pub fn clings_of(original: [Piece], entries: [Entry]) -> List<Cling> {
+pub fn clings_of(original: [Piece], layout: [Space], entries: [Entry]) -> List<Cling> {
   proved require are_entries_of(entries, original)
   claim result.size == entries.size
   claim every at, entry in entries { may_cling(original, entry, result[at]) }
 
   habits = habits_of(original)
   kinds = entries.map(entry => kind_of(entry.token))
-  quotes = quote_clings(original, entries, kinds, habits)
-  List.filled_by(entries.size, at => match kinds[at] {
+  var clings = List.filled_by(entries.size, at => match kinds[at] {
     :word => Cling.neither
     :opening => if follows_its_word(habits, entries, kinds, at) {
       :right_touching_left
@@ -25,7 +25,7 @@ pub fn clings_of(original: [Piece], entries: [Entry]) -> List<Cling> {
     }
     :closing => :left
     :bracketed => touching(follows_its_word(habits, entries, kinds, at), false)
-    :quote => quotes[at]
+    :quote => :neither
     :dash | :currency | :trailing | :symbol => entries[at].facing else {
       match inherited_habit(habits, entries, kinds, at) {
         some(habit) => touching(habit.leans_left, habit.leans_right)
@@ -33,6 +33,9 @@ pub fn clings_of(original: [Piece], entries: [Entry]) -> List<Cling> {
       }
     }
   })
+
+  face_quotes(edit clings, original, layout, entries, kinds, habits)
+  clings
 }
 
 // Whether a bracket was written against a word, as in "author(s)", and that word or its replacement

@@ -33,7 +33,8 @@ pub fn places(original: [Piece], layout: [Space], entries: [Entry], clings: [Cli
   places
 }
 
-fn starting_places(place_count: Size, entries: [Entry], clings: [Cling]) -> List<Size> {
+// The places that tokens have before any mark pulls its neighbor onto its line.
+pub fn starting_places(place_count: Size, entries: [Entry], clings: [Cling]) -> List<Size> {
   require clings.size == entries.size
   claim result.size == entries.size
 

@@ -2,55 +2,107 @@
 //
 // Most are settled one by one: by how they faced when they were moved, by the original's spacing,
 // by their shape or by their neighbors. The straight ones that are left take turns to open and to
-// close.
+// close. Where a paragraph has several new ones, no other paragraph has a say in those.
 
 import unicode
 import ../text/spaced { Piece }
 import ./entries { Entry }
 import ./habits { Habit, evident_side, inherited_habit }
+import ./line_breaks { Space }
 import ./marks { Cling, Kind, first_char, is_closing_quote, is_opening_quote, is_straight_quote }
+import ./new_pairs { Located, in_turns_by_paragraph, whole_pairs }
+import ./paragraphs { Paragraphs, paragraphs_of }
 import ./turns { Mark, in_turns }
 
 // Marks are paired only within their family.
 const families: List<Text> = ["\"“”", "'‘’", "`"]
 
-// Returns a cling for each entry, which is :neither for those that aren't quotation marks.
-pub fn quote_clings(
+// Gives the quotation marks their clings. The other tokens have theirs already.
+pub fn face_quotes(
+  edit clings: [Cling],
   original: [Piece],
+  layout: [Space],
   entries: [Entry],
   kinds: [Kind],
   habits: [Habit],
+) {
+  require clings.size == kinds.size == entries.size and habits.size == original.size
+  claim follow_shapes(clings, original, entries, kinds, habits)
+  claim every at, cling in old clings { kinds[at] == :quote or clings[at] == cling }
+
+  for at, entry in entries {
+    if kinds[at] == :quote {
+      clings[at] = entry.facing else settled_cling(original, entries, kinds, habits, at)
+    }
+  }
+
+  for at, side in paired(original, layout, entries, kinds, habits, clings) {
+    if kinds[at] == :quote and clings[at] == :neither { clings[at] = side }
+  }
+}
+
+// Returns the side that pairing gives each mark.
+fn paired(
+  original: [Piece],
+  layout: [Space],
+  entries: [Entry],
+  kinds: [Kind],
+  habits: [Habit],
+  clings: [Cling],
 ) -> List<Cling> {
-  require kinds.size == entries.size and habits.size == original.size
+  require clings.size == kinds.size == entries.size
   claim result.size == entries.size
-  claim follow_shapes(result, original, entries, kinds, habits)
 
-  var clings = List.filled_by(entries.size, at => if kinds[at] == :quote {
-    entries[at].facing else settled_cling(original, entries, kinds, habits, at)
-  } else {
-    Cling.neither
-  })
-
+  var sides = copy clings
   for family in families {
     var marks = List<Mark>()
     for at, entry in entries {
       if kinds[at] != :quote or not family.chars.has(first_char(entry.token)) { continue }
-      is_new =
-        is_straight_quote(entry.token) and inherited_habit(habits, entries, kinds, at) is none
+      inherited = inherited_habit(habits, entries, kinds, at)
       marks.push(Mark {
         at,
         side: clings[at],
-        is_new,
+        tight_side: inherited?.tight_side else :neither,
+        is_new: inherited is none and is_straight_quote(entry.token),
         may_be_possessive: may_be_possessive(entries, at),
+        may_be_apostrophe: may_be_apostrophe(entries, kinds, at, clings[at]),
       })
     }
 
-    for Mark { at, side, .. } in in_turns(marks) {
-      if clings.get(at) == :neither { clings[at] = side }
+    across_text =
+      in_turns(marks.map(mark => mark.between(kinds.get(mark.at - 1), kinds.get(mark.at + 1))))
+    set_sides(edit sides, across_text)
+
+    // Each of these overrules the one before, for the marks that it can settle.
+    if marks.count(mark => mark.is_new) > 1 {
+      paragraphs = paragraphs_of(original, layout, entries, kinds, clings)
+      located = marks.map(mark => in_its_paragraph(mark, paragraphs, kinds))
+      set_sides(edit sides, in_turns_by_paragraph(located))
+      set_sides(edit sides, whole_pairs(located, kinds))
     }
   }
 
-  clings
+  sides
+}
+
+fn set_sides(edit sides: [Cling], marks: [Mark]) {
+  for mark in marks {
+    if mark.at >= sides.size { panic("a mark is one of the tokens") }
+    sides[mark.at] = mark.side
+  }
+}
+
+// Returns a mark as it would be if its paragraph were the whole text.
+fn in_its_paragraph(mark: Mark, paragraphs: [Paragraphs], kinds: [Kind]) -> Located {
+  own = paragraphs.get(mark.at) else panic("a mark is one of the tokens")
+  is_first = paragraphs.get(mark.at - 1)?.last != own.last
+  is_last = paragraphs.get(mark.at + 1)?.first != own.first
+  alone = Mark { ..mark, may_be_possessive: mark.may_be_possessive and not is_first }
+  if own.is_at_break() { return Located { mark: alone, paragraphs: own } }
+
+  before = if is_first { none } else { kinds.get(mark.at - 1) }
+  after = if is_last { none } else { kinds.get(mark.at + 1) }
+  Located { mark: alone.between(before, after), paragraphs: own }
 }
 
 // Whether each mark faces as it did when it was moved, or else as its shape says.
@@ -82,7 +134,7 @@ spec fn shape_cling(original: [Piece], entry: Entry, habits: [Habit]) -> Cling? 
   if is_closing_quote(entry.token) and not faced_right { :left } else { none }
 }
 
-// Returns :neither for a mark that only pairing can settle.
+// Returns :neither for a mark that only its neighbors or pairing can settle.
 fn settled_cling(
   original: [Piece],
   entries: [Entry],
@@ -112,7 +164,7 @@ fn settled_cling(
   match unicode.category(first_char(entries[at].token)) {
     :initial_punctuation => :right
     :final_punctuation => :left
-    else => agreed(inherited?.tight_side else :neither, cling_by_neighbors(kinds, at))
+    else => :neither
   }
 }
 
@@ -123,23 +175,16 @@ fn has_a_new_shape(original: [Piece], entry: Entry) -> Bool {
     and original.get(entry.slot else -1)?.token != entry.token
 }
 
-fn cling_by_neighbors(kinds: [Kind], at: Size) -> Cling {
-  require at < kinds.size
-
-  if at == 0 or kinds[at - 1] == :opening { return :right }
-  if at + 1 == kinds.size or kinds[at + 1] == :closing { :left } else { :neither }
-}
-
-// The neighbors mislead in `type "?"`, and the spacing does in `say " hi ".`, so where the two
-// disagree, it's left to pairing.
-table agreed(by_spacing: Cling, by_neighbors: Cling) -> Cling {
-  :left    | :right => :neither
-  :right   | :left  => :neither
-  :neither | _      => by_neighbors
-  _        | _      => by_spacing
-}
-
 // Whether a mark could be the apostrophe in "the dogs' bowls".
 fn may_be_possessive(entries: [Entry], at: Size) -> Bool {
   entries.get(at)?.token == "'" and entries.get(at - 1)?.token.bytes.last() is some('s' | 'S')
+}
+
+// Whether a settled mark could be an apostrophe, as in '99, 'cause and goin'.
+fn may_be_apostrophe(entries: [Entry], kinds: [Kind], at: Size, side: Cling) -> Bool {
+  entries.get(at)?.token is some("'" | "‘" | "’") and match side {
+    :left => kinds.get(at - 1) == :word
+    :right => entries.get(at + 1) is some(next) and not unicode.is_upper(first_char(next.token))
+    else => false
+  }
 }

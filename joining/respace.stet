@@ -11,7 +11,7 @@ pub fn respace(original: Spaced, layout: [Space], entries: [Entry]) -> Spaced {
   proved require are_entries_of(entries, original.pieces)
   claim is_respacing(result, original, entries)
 
-  clings = clings_of(original.pieces, entries)
+  clings = clings_of(original.pieces, layout, entries)
   places = line_breaks.places(original.pieces, layout, entries, clings)
   pieces = List.filled_by(entries.size, at => {
     space = if at == 0 {

@@ -1,10 +1,38 @@
-// Settles quotation marks by having them take turns to open and to close.
+// Settles quotation marks by their neighbors, or by having them take turns to open and to close.
 
-import ./marks { Cling }
+import ./marks { Cling, Kind }
 
 // A quotation mark, at its position among the tokens. Its `side` is :neither until it's settled.
-// It's new if it's straight, and doesn't stand for one of the original's.
-pub data Mark { at: Size, side: Cling, is_new: Bool, may_be_possessive: Bool }
+// `tight_side` is from its habit. It's new if it's straight, and doesn't stand for one of the
+// original's.
+pub data Mark {
+  at: Size,
+  side: Cling,
+  tight_side: Cling,
+  is_new: Bool,
+  may_be_possessive: Bool,
+  may_be_apostrophe: Bool,
+}
+
+// Settles a mark if its neighbors can. It has none at an end of its text or its paragraph.
+pub fn Mark.between(self, before: Kind?, after: Kind?) -> Mark {
+  if @side != :neither { return self }
+  Mark { ..self, side: agreed(@tight_side, cling_by_neighbors(before, after)) }
+}
+
+fn cling_by_neighbors(before: Kind?, after: Kind?) -> Cling {
+  if before is none | some(:opening) { return :right }
+  if after is none | some(:closing) { :left } else { :neither }
+}
+
+// The neighbors mislead in `type "?"`, and the spacing does in `say " hi ".`, so where the two
+// disagree, it's left to pairing.
+table agreed(by_spacing: Cling, by_neighbors: Cling) -> Cling {
+  :left    | :right => :neither
+  :right   | :left  => :neither
+  :neither | _      => by_neighbors
+  _        | _      => by_spacing
+}
 
 // Returns the marks, which are of one family, with all of them settled.
 pub fn in_turns(take marks: List<Mark>) -> List<Mark> {

@@ -85,8 +85,13 @@ test "otherwise it opens and then closes" {
       "'One.\n\nHe said <'>hello<'> to me.\n\nTwo.'",
       "It was '99. He said <'>hello<'>.",
       "He says <'>hello<'> to the boys' dog.",
-      "He said <'>the boys' dog<'> to the girls' cat.",
+      "He said <'>the boys' dog<'> to me.",
+      "He said <'>the boys' dog.<'>\n\nThe girls' cat left.",
+      "It was '99.\n\n<'>It was '98,<'> he said.",
+      "It was '99.\n\n<'>No,<'> she said. The boys<'> dog left.",
+      "It was '99.\n\nHe said <'>hello.<'>\n\nThe boys<'> dog left.",
       "I wrote <'>he said 'hi' twice<'> there.",
+      "Dogs\n\n<'>He said 'hi' to cats<'> there.",
       "Type <'>?<'> for help.",
       "The <'>(<'> sign opens.",
     )
@@ -102,7 +107,8 @@ test "marks that aren't a pair in one paragraph still go by the marks around the
       "'One<'.>\n\n<'>Two'.",
       "'One.<'>\n\nHe said, 'Two.<'>\n\nThree.",
       "'Hi,<'> he said. 'Go,<'> she said.",
-      "So <'>Hi,' he said. <'>Go,' she said.",
+      "So <'>Yes' he said. <'>Go,' she said.",
+      "So <'>Hi,' he said <'>twice<'> and 'Go<'> too.",
       "The dogs<'> bowls say 'hi' to the cats<'> toys.",
       "'One.\n\nTwo.<'>\n\nHe said <'>hello<'> to me.",
       "'One.\n\nHe said <'>hello<'> to me.\n\nTwo,<'> he said.",
@@ -175,5 +181,10 @@ test "any paragraph with new marks is spaced as if it stood alone" (
     }
   }
 
-  expect among.spaces()[offset + 1..offset + alone.size()] == alone.spaces()[1..alone.size()]
+  // An old mark that only pairing can settle still takes its turn in the whole text.
+  (tokens, spaces_among, spaces_alone) = (alone.tokens(), among.spaces(), alone.spaces())
+  for at in 1..alone.size() {
+    are_both_straight = tokens[at - 1..at + 1].all(token => token[0] is '\'' | '"')
+    if not are_both_straight { expect spaces_among[offset + at] == spaces_alone[at] }
+  }
 }
