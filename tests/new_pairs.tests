@@ -116,6 +116,21 @@ test "marks that aren't a pair in one paragraph still go by the marks around the
   )
 }
 
+test "a whole list's new pairs stay in their paragraphs, beside words that it replaces" {
+  (before, after) = each(
+    ("It was '99.\n\nI said hi.\n\nHe left.", "It was '99.\n\nI said 'hi.'\n\nShe left."),
+    ("I said hi.\n\nHe said go.\n\nHe left.", "I said 'hi.'\n\nShe said 'go.'\n\nShe left."),
+    (
+      "Hi, I said!\n\nGo, he said!\n\nNo, I said!",
+      "'Hi,' I said.\n\n'Go,' he said.\n\n'No,' I said.",
+    ),
+    ("— Hi.\n\n— Go.\n\n— No, I said.", "'Hi.'\n\n'Go.'\n\n'No,' I said."),
+  )
+  var prose = wordsplit.split(before)
+  prose.set_tokens(wordsplit.split(after).tokens())
+  expect prose.join() == after
+}
+
 const odd_paragraphs: List<Text> = [
   "It was '99.",
   "So 'it was late.",
