@@ -15,6 +15,8 @@ const shapes: List<Text> = [
   "1..",
   "a@",
   "a.com'",
+  "5a.b'c.,",
+  "…“ ",
   "a's",
   "'a",
   "'*",
@@ -70,9 +72,30 @@ fn check_dialogue(inch_marks: Size) {
   if time > 10s { fail Failed { shape, check: "time" } }
 }
 
+// Puts new marks around every paragraph but the first, which has an apostrophe.
+fn check_new_pairs(count: Size) {
+  shape = "{count} paragraphs with new pairs"
+  started = Clock.monotonic()
+  var prose = wordsplit.split("It was '99." + "\n\nHe said hello.".repeat(count))
+  var edits = List<wordsplit.Edit>()
+  for start in 5..prose.size() by 4 {
+    for at in [start, start + 4] { edits.push(:splice(at, at, ["'"])) }
+  }
+
+  prose.apply(edits)
+  if prose.join() != "It was '99." + "\n\n'He said hello.'".repeat(count) {
+    fail Failed { shape, check: "edited" }
+  }
+
+  time = Clock.monotonic() - started
+  Console.print("{time} for {shape}")
+  if time > time_limit { fail Failed { shape, check: "time" } }
+}
+
 fn without_spaces(text: Str) -> Text { unicode.words(text).join("") }
 
 fn main() {
   for shape in shapes { check(shape) }
   for inch_marks in [1, 5_001] { check_dialogue(inch_marks) }
+  check_new_pairs(125_000)
 }
