@@ -2,6 +2,7 @@
 
 ## Open questions about the spec
 - **Which two marks are the pair, when one is inserted right at a paragraph break?** It could end one paragraph or start the next, so rule 13 needs a guess there. The guess is the side where it makes whole pairs. Where that doesn't settle it, other paragraphs still have a say (see "Joining" below). README.md gives the limit, and how to avoid it.
+- **Should French spacing be an exception beside a dash or an ellipsis?** In `« oui »… et`, the `»` touches the ellipsis and has a space on its other side, so it counts as opening, just as in the German `»… und`. Removing the ellipsis gives `« oui »et`.
 
 ## Rules that must always hold
 1. If I edit nothing, I get my text back exactly.
@@ -51,7 +52,7 @@ Joining:
 - New curly quotation marks go by their shape as in English, even in place of a mark that faced the other way. Only ’ keeps that side, for ’cause. New straight ones take turns to open and close, even one that starts the text or follows an opening bracket, and a spare ' after an s is a possessive.
 - A blank line ends a paragraph. Several new straight marks of one kind in a paragraph are settled from that paragraph alone. A lone one takes its turn in the whole text.
 - A new pair interrupts a quotation of its own kind that opens and closes in its paragraph. Otherwise it opens and then closes.
-- Two new marks aren't a pair if their neighbors say otherwise, as in `6", or 7".`, or if old marks lie between them and each could be a possessive or an old mark's missing partner. A paragraph's only two are a pair around bare punctuation too, as in `"?"`.
+- Two new marks aren't a pair if their neighbors say otherwise, as in `6", or 7".`, or if old marks lie between them and each could be a possessive or an old mark's missing partner. Around bare punctuation, as in `"?"`, they're known for a pair only if their paragraph has no other new mark of their kind.
 - A straight mark that's inserted at a paragraph break goes to the side where it makes whole pairs. If neither does, as with an odd number of new marks, it goes to the side that it faces in the whole text.
 - A line break next to an edit stays, unless a mark has to cling across it.
 - Tokens that replace others stay on their line. Where removed tokens had several line breaks around them, the widest is kept, unless that's at an end of the text.

@@ -158,6 +158,8 @@ In those rules:
 - **Where a text is cut,** and so that decimals, abbreviations and addresses stay whole. Besides examples, these are drawn at random and put among drawn marks and words. NOTES.md says which forms count.
 - **That your abbreviations are found,** and so keep their periods, along with which prefixes count and which of two wins. Besides examples, generated texts and lists are compared with a plain model.
 - **The other marks:** which way straight quotation marks, dashes and symbols face, the curly marks that the proof leaves out, and what kind a mark such as `¿` or `。` is. These are rules of thumb, tested on examples and on generated quotations and splices. Nor does any proof say how any other token of several marks, such as `?!`, is spaced. Beside these marks, a token such as `[...]` is compared with its brackets, on generated edits.
+- **That other paragraphs don't turn a new pair,** on generated pairs among odd marks, and by comparing a generated paragraph with itself alone.
+- **That replacing a word keeps the paragraph break beside a quotation,** in twelve styles of mark, with dashes, ellipses and other marks at the quotation's edges.
 - **Where a line break goes** next to an edit. Generated texts and edits are compared with a plain model, for this and the proved rules.
 - **How a move is spaced,** beyond the proved rules: which line it joins, what parts whole lines, the gap that it leaves, its edited inner spacing, and that its marks face as they did. Generated moves are compared with a plain model, with removals, and with the text from before they were moved back.
 - **That a batch of splices gives the same text as making them singly,** on generated batches. Which `EditError` a bad edit gets is tested on examples.
