@@ -63,7 +63,7 @@ pub fn each_prefix_end(glyphs: Glyphs, start: Size, end: Size, visit: fn(Size)) 
 // Whether a word is letters, perhaps with apostrophes, inner periods and a leading number, and is
 // neither a contraction nor a web address.
 fn may_be_abbreviation(glyphs: Glyphs, start: Size, end: Size) -> Bool {
-  letters = number_end(glyphs, start, end)
+  letters = number_end(glyphs, if is_apostrophe(glyphs.at(start)) { start + 1 } else { start }, end)
   letters < end
     and glyphs.at(letters) != '.'
     and (every at in letters..end {

@@ -139,6 +139,7 @@ test "an abbreviation keeps its period after a number, in a citation and before 
 }
 
 test "a word with an inner period, an apostrophe or a number keeps a period before a comma" {
+  expect cut("the '90s., op.cit.; so") == "the '90s. , op.cit. ; so"
   expect cut("Ann Lee, Psy.D., spoke.") == "Ann Lee , Psy.D. , spoke ."
   expect cut("Lee, Psy.D., M.Eng.; of Acme Int'l., spoke 5min., on 5Dec. at noon.")
     == "Lee , Psy.D. , M.Eng. ; of Acme Int'l. , spoke 5min. , on 5Dec. at noon ."
