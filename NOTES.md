@@ -1,9 +1,5 @@
 # Notes
 
-## Open questions about the spec
-- **Which two marks are the pair, when one is inserted right at a paragraph break?** It could end one paragraph or start the next, so rule 13 needs a guess there. The guess is the side where it makes whole pairs. Where that doesn't settle it, other paragraphs still have a say (see "Joining" below). README.md gives the limit, and how to avoid it.
-- **Should French spacing be an exception beside a dash or an ellipsis?** In `« oui »… et`, the `»` touches the ellipsis and has a space on its other side, so it counts as opening, just as in the German `»… und`. Removing the ellipsis gives `« oui »et`.
-
 ## Rules that must always hold
 1. If I edit nothing, I get my text back exactly.
 2. Two tokens that were neighbors, and that I didn't touch, keep the spacing that they had, also when I hand back a whole list, and inside a passage that I move.
@@ -17,7 +13,7 @@
 10. My abbreviations keep their periods.
 11. Text that has none of my abbreviations is cut exactly as it is without a list.
 12. Replacing one word with another keeps the paragraph break beside it, unless a mark that really opens or closes has to cling across it.
-13. A pair of quotation marks that I add within one paragraph faces the same way, whatever the other paragraphs hold.
+13. A pair of quotation marks that I add within one paragraph faces the same way, whatever the other paragraphs hold. The exception is a mark that's inserted right at a paragraph break, which could belong to either side, and goes where it makes whole pairs.
 
 ## Other rules
 Splitting:

@@ -48,6 +48,8 @@ When you add both marks of a pair within one paragraph, no other paragraph has a
 
 **Tokens can't always show which mark is the odd one.** A new mark that starts the text opens, and the next closes. So with no original, the tokens of `'Cause he said 'hi' to me` give `'Cause he said' hi 'to me`. Of several marks after an s, the last is taken for the possessive.
 
+**French spacing gets no exception beside a dash or an ellipsis.** In `« oui »… et`, the `»` counts as opening, as it does in the German `»… und`, so removing the ellipsis gives `« oui »et`.
+
 ## Your own abbreviations
 Pass a list of the abbreviations that the package doesn't know. It adds to the built-in ones, for that split alone.
 
