@@ -18,6 +18,13 @@ test "so does one from my list of abbreviations, which goes on touching its own 
   expect prose.join() == "Born 1821(?) in [...]\n\nSo he left."
 }
 
+test "a token such as [...] stays apart from the word that it's moved after" {
+  var prose = wordsplit.split("He said a lot and left.")
+  prose.splice(2, 4, ["[...]"])
+  prose.apply([:move_after(2, 3, 4)])
+  expect prose.join() == "He said and left [...]."
+}
+
 const bracketed: List<Text> = ["[...]", "[…]", "(?)", "(!?)", "()", "\{*}", "（？）", "(—]"]
 
 // Expects the token at `at` to be spaced as its marks are in `apart`, where each is a token.

@@ -77,6 +77,18 @@ test "a refused edit changes nothing" {
   expect prose.get(1) == "b" and prose.get(outside) is none
 }
 
+fn refusal_of(change: fn() fails wordsplit.EditError) -> Text {
+  change() catch error { return "{error}" }
+  "no refusal"
+}
+
+test "a refused edit says what was wrong with it" {
+  var prose = wordsplit.split("a b")
+  expect refusal_of(() => prose.remove(2)) == "the position is outside the tokens"
+  expect refusal_of(() => prose.replace(0, "")) == "a token can't be empty"
+  expect refusal_of(() => prose.insert(0, "x y")) == `the token "x y" contains whitespace`
+}
+
 test "a bracket that was written against a word stays against its replacement" {
   expect replaced("the author(s)", 1, "writer") == "the writer(s)"
   expect replaced("the author (s)", 1, "writer") == "the writer (s)"

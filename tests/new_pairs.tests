@@ -79,6 +79,16 @@ test "a new pair interrupts a quotation that opens and closes in its paragraph" 
   expect_as_marked("'Go\nhome,<'> he said, <'>and<'> (a sigh) <'>stay\nthere.'")
 }
 
+test "a backtick interrupts a quotation as the other straight marks do" {
+  expect spliced("He said `go home now` twice.", 5, 5, [",", "`", "I", "think", ",", "`"])
+    == "He said `go home,` I think, `now` twice."
+}
+
+test "two new marks aren't a pair if each comes before a closing mark" {
+  expect applied("It is 6, or 7.", [:splice(3, 3, ["\""]), :splice(6, 6, ["\""])])
+    == `It is 6", or 7".`
+}
+
 test "otherwise it opens and then closes" {
   expect_as_marked(
     each(

@@ -83,6 +83,11 @@ test "an unedited mark faces the dash or the ellipsis that it touched, against i
   expect replaced("Er ging.\n\n»… und dann?«", 2, "!") == "Er ging!\n\n»… und dann?«"
 }
 
+// The README gives this as a limit.
+test "a French closing mark that touched an ellipsis counts as opening" {
+  expect removed("« oui »… et", 3) == "« oui »et"
+}
+
 test "a new curly mark beside a dash or an ellipsis goes by its shape" {
   expect replaced("Wait—” he said", 2, "“") == "Wait— “he said"
   expect replaced("so “… and", 1, "’") == "so’ … and"

@@ -170,6 +170,10 @@ test "an ordinary word doesn't keep a period" {
   expect cut("Try plan B.") == "Try plan B ."
 }
 
+test "a capital letter between two sentences is taken for an initial" {
+  expect cut("Try plan B. Then go.") == "Try plan B. Then go ."
+}
+
 test "an abbreviation is parted from what follows it" {
   expect cut("the U.S.'s, Mr.Smith, etc... etc....") == "the U.S. 's , Mr. Smith , etc ... etc. ..."
 }
@@ -212,6 +216,17 @@ test "an address stays whole" {
   expect cut("({address}), \"{address}\" <{address}> '{address}'?!")
     == "( {address} ) , \" {address} \" < {address} > ' {address} ' ? !"
   expect cut("so...{address}—yes") == "so ... {address} — yes"
+}
+
+test "a host with no scheme isn't an address if its domain has a capital, or is rare" {
+  expect cut("ASP.NET/Java, example.Net or shop.xyz., too")
+    == "ASP.NET / Java , example . Net or shop.xyz. , too"
+}
+
+test "a mailbox has at most 64 characters" {
+  (longest, too_long) = ("a".repeat(64), "a".repeat(65))
+  expect cut("{longest}@example.com") == "{longest}@example.com"
+  expect cut("{too_long}@example.com") == "{too_long} @ example.com"
 }
 
 test "what follows an e-mail address is split off" {
