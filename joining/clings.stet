@@ -2,10 +2,10 @@
 
 import unicode
 import ../text/spaced { Piece }
+import ./draft { Draft }
 import ./entries { Entry, are_entries_of }
-import ./habits { Habit, habits_of, inherited_habit }
 import ./line_breaks { Space }
-import ./marks { Cling, Kind, first_char, kind_of }
+import ./marks { Cling, Kind, first_char }
 import ./quotes { face_quotes }
 import ./rules { may_cling }
 
@@ -14,42 +14,37 @@ pub fn clings_of(original: [Piece], layout: [Space], entries: [Entry]) -> List<C
   claim result.size == entries.size
   claim every at, entry in entries { may_cling(original, entry, result[at]) }
 
-  habits = habits_of(original)
-  kinds = entries.map(entry => kind_of(entry.token))
-  var clings = List.filled_by(entries.size, at => match kinds[at] {
+  draft = Draft(original, layout, entries)
+  var clings = List.filled_by(entries.size, at => match draft.kinds[at] {
     :word => Cling.neither
-    :opening => if follows_its_word(habits, entries, kinds, at) {
-      :right_touching_left
-    } else {
-      :right
-    }
+    :opening => if follows_its_word(draft, at) { :right_touching_left } else { :right }
     :closing => :left
-    :bracketed => touching(follows_its_word(habits, entries, kinds, at), false)
+    :bracketed => touching(follows_its_word(draft, at), false)
     :quote => :neither
     :dash | :currency | :trailing | :symbol => entries[at].facing else {
-      match inherited_habit(habits, entries, kinds, at) {
+      match draft.inherited_habit(at) {
         some(habit) => touching(habit.leans_left, habit.leans_right)
-        none => usual_cling(entries, at, kinds[at])
+        none => usual_cling(entries, at, draft.kinds[at])
       }
     }
   })
 
-  face_quotes(edit clings, original, layout, entries, kinds, habits)
+  face_quotes(edit clings, draft)
   clings
 }
 
 // Whether a bracket was written against a word, as in "author(s)", and that word or its replacement
 // is still before it.
-fn follows_its_word(habits: [Habit], entries: [Entry], kinds: [Kind], at: Size) -> Bool {
-  require at < entries.size and kinds.size == entries.size
+fn follows_its_word(draft: Draft, at: Size) -> Bool {
+  require at < draft.entries.size
 
-  habit = inherited_habit(habits, entries, kinds, at) else return false
+  habit = draft.inherited_habit(at) else return false
   habit.leans_left
     and at > 0
-    and kinds[at - 1] == :word
-    and entries[at - 1].slot is some(slot)
-    and entries[at].slot == slot + 1
-    and habits[slot].kind == :word
+    and draft.kinds[at - 1] == :word
+    and draft.entries[at - 1].slot is some(slot)
+    and draft.entries[at].slot == slot + 1
+    and draft.habits[slot].kind == :word
 }
 
 // How a dash or a symbol is spaced when the original doesn't say.

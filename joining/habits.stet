@@ -2,7 +2,6 @@
 // right, and only the spacing says which way the stars in "*so*" face.
 
 import ../text/spaced { Piece }
-import ./entries { Entry }
 import ./line_breaks { has_blank_line }
 import ./marks { Cling, Kind, kind_of }
 import ./rules { touches }
@@ -99,32 +98,6 @@ pub fn evident_side(original: [Piece], habits: [Habit], slot: Size) -> Cling? {
   }
 
   if is_evident { side } else { none }
-}
-
-// A mark has the habit of the original token that it is, or that it replaced, if they're of one
-// kind. Where several tokens replaced one, only the first of that kind has.
-pub fn inherited_habit(habits: [Habit], entries: [Entry], kinds: [Kind], at: Size) -> Habit? {
-  require at < entries.size and kinds.size == entries.size
-  claim if result is some(habit) {
-    are_alike(habit.kind, kinds[at])
-      and entries[at].slot is some(slot)
-      and habits.get(slot) == habit
-  }
-
-  slot = try entries[at].slot
-  habit = habits.get(slot) else panic("a slot is in the original")
-  if not are_alike(habit.kind, kinds[at]) { return none }
-  for earlier in reverse 0..at {
-    if entries[earlier].slot != slot { break }
-    if are_alike(habit.kind, kinds[earlier]) { return none }
-  }
-
-  habit
-}
-
-// Only an opening bracket's left side goes by habit, and there (?) is just like one.
-fn are_alike(a: Kind, b: Kind) -> Bool {
-  a == b or (a is :opening | :bracketed and b is :opening | :bracketed)
 }
 
 fn ends_a_word(habit: Habit) -> Bool {

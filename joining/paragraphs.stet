@@ -1,8 +1,8 @@
 // Finds the paragraph that each token is in.
 
-import ../text/spaced { Piece }
+import ./draft { Draft }
 import ./entries { Entry }
-import ./line_breaks { Space, has_blank_line, line_break, starting_places }
+import ./line_breaks { has_blank_line, line_break, starting_places }
 import ./marks { Cling, Kind }
 
 // The numbers of the paragraphs that a token may be in. A mark that's inserted at a paragraph break
@@ -11,16 +11,11 @@ pub data Paragraphs { first: Int, last: Int }
 
 pub fn Paragraphs.is_at_break(self) -> Bool { @first != @last }
 
-pub fn paragraphs_of(
-  original: [Piece],
-  layout: [Space],
-  entries: [Entry],
-  kinds: [Kind],
-  clings: [Cling],
-) -> List<Paragraphs> {
-  require kinds.size == clings.size == entries.size
-  claim result.size == entries.size
+pub fn paragraphs_of(draft: Draft, clings: [Cling]) -> List<Paragraphs> {
+  require clings.size == draft.entries.size
+  claim result.size == draft.entries.size
 
+  Draft { original, layout, entries, kinds, .. } = draft
   places = starting_places(layout.size, entries, clings)
   var paragraphs = List.filled(entries.size, Paragraphs { first: 0, last: 0 }), number = 0
   for at in 1..entries.size {

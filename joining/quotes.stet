@@ -6,9 +6,9 @@
 
 import unicode
 import ../text/spaced { Piece }
+import ./draft { Draft }
 import ./entries { Entry }
-import ./habits { Habit, evident_side, inherited_habit }
-import ./line_breaks { Space }
+import ./habits { Habit, evident_side }
 import ./marks { Cling, Kind, first_char, is_closing_quote, is_opening_quote, is_straight_quote }
 import ./new_pairs { Located, in_turns_by_paragraph, whole_pairs }
 import ./paragraphs { Paragraphs, paragraphs_of }
@@ -18,54 +18,39 @@ import ./turns { Mark, in_turns }
 const families: List<Text> = ["\"“”", "'‘’", "`"]
 
 // Gives the quotation marks their clings. The other tokens have theirs already.
-pub fn face_quotes(
-  edit clings: [Cling],
-  original: [Piece],
-  layout: [Space],
-  entries: [Entry],
-  kinds: [Kind],
-  habits: [Habit],
-) {
-  require clings.size == kinds.size == entries.size and habits.size == original.size
-  claim follow_shapes(clings, original, entries, kinds, habits)
-  claim every at, cling in old clings { kinds[at] == :quote or clings[at] == cling }
+pub fn face_quotes(edit clings: [Cling], draft: Draft) {
+  require clings.size == draft.entries.size
+  claim follow_shapes(clings, draft)
+  claim every at, cling in old clings { draft.kinds[at] == :quote or clings[at] == cling }
 
-  for at, entry in entries {
-    if kinds[at] == :quote {
-      clings[at] = entry.facing else settled_cling(original, entries, kinds, habits, at)
-    }
+  for at, entry in draft.entries {
+    if draft.kinds[at] == :quote { clings[at] = entry.facing else settled_cling(draft, at) }
   }
 
-  for at, side in paired(original, layout, entries, kinds, habits, clings) {
-    if kinds[at] == :quote and clings[at] == :neither { clings[at] = side }
+  for at, side in paired(draft, clings) {
+    if draft.kinds[at] == :quote and clings[at] == :neither { clings[at] = side }
   }
 }
 
 // Returns the side that pairing gives each mark.
-fn paired(
-  original: [Piece],
-  layout: [Space],
-  entries: [Entry],
-  kinds: [Kind],
-  habits: [Habit],
-  clings: [Cling],
-) -> List<Cling> {
-  require clings.size == kinds.size == entries.size
-  claim result.size == entries.size
+fn paired(draft: Draft, clings: [Cling]) -> List<Cling> {
+  require clings.size == draft.entries.size
+  claim result.size == draft.entries.size
 
+  Draft { entries, kinds, .. } = draft
   var sides = copy clings
   for family in families {
     var marks = List<Mark>()
     for at, entry in entries {
       if kinds[at] != :quote or not family.chars.has(first_char(entry.token)) { continue }
-      inherited = inherited_habit(habits, entries, kinds, at)
+      inherited = draft.inherited_habit(at)
       marks.push(Mark {
         at,
         side: clings[at],
         tight_side: inherited?.tight_side else :neither,
         is_new: inherited is none and is_straight_quote(entry.token),
         may_be_possessive: may_be_possessive(entries, at),
-        may_be_apostrophe: may_be_apostrophe(entries, kinds, at, clings[at]),
+        may_be_apostrophe: may_be_apostrophe(draft, at, clings[at]),
       })
     }
 
@@ -75,7 +60,7 @@ fn paired(
 
     // Each of these overrules the one before, for the marks that it can settle.
     if marks.count(mark => mark.is_new) > 1 {
-      paragraphs = paragraphs_of(original, layout, entries, kinds, clings)
+      paragraphs = paragraphs_of(draft, clings)
       located = marks.map(mark => in_its_paragraph(mark, paragraphs, kinds))
       set_sides(edit sides, in_turns_by_paragraph(located))
       set_sides(edit sides, whole_pairs(located, kinds))
@@ -106,16 +91,9 @@ fn in_its_paragraph(mark: Mark, paragraphs: [Paragraphs], kinds: [Kind]) -> Loca
 }
 
 // Whether each mark faces as it did when it was moved, or else as its shape says.
-pub spec fn follow_shapes(
-  clings: [Cling],
-  original: [Piece],
-  entries: [Entry],
-  kinds: [Kind],
-  habits: [Habit],
-) -> Bool {
-  clings.size == entries.size == kinds.size and every at, entry in entries {
-    if kinds[at] == :quote
-        and (entry.facing else shape_cling(original, entry, habits)) is some(cling) {
+pub spec fn follow_shapes(clings: [Cling], draft: Draft) -> Bool {
+  clings.size == draft.entries.size and every at, entry in draft.entries {
+    if draft.kinds[at] == :quote and (entry.facing else shape_cling(draft, entry)) is some(cling) {
       cling == :neither or clings[at] == cling
     }
   }
@@ -123,7 +101,8 @@ pub spec fn follow_shapes(
 
 // The side that a curly mark's shape gives it, unless it may follow the original's mark
 // there, and that may have faced the other way.
-spec fn shape_cling(original: [Piece], entry: Entry, habits: [Habit]) -> Cling? {
+spec fn shape_cling(draft: Draft, entry: Entry) -> Cling? {
+  Draft { original, habits, .. } = draft
   habit = if has_a_new_shape(original, entry) { none } else { habits.get(entry.slot else -1) }
   is_unedited = original.get(entry.slot else -1)?.token == entry.token
   faced_left = habit is some(Habit { kind: :quote, leans_left: true, leans_right: false, .. })
@@ -135,19 +114,15 @@ spec fn shape_cling(original: [Piece], entry: Entry, habits: [Habit]) -> Cling? 
 }
 
 // Returns :neither for a mark that only its neighbors or pairing can settle.
-fn settled_cling(
-  original: [Piece],
-  entries: [Entry],
-  kinds: [Kind],
-  habits: [Habit],
-  at: Size,
-) -> Cling {
-  require at < entries.size and kinds.size == entries.size
-  proved require kinds[at] == :quote and habits.size == original.size
-  claim if shape_cling(original, entries[at], habits) is some(cling) { result == cling }
+fn settled_cling(draft: Draft, at: Size) -> Cling {
+  require at < draft.entries.size
+  proved require draft.kinds[at] == :quote
+  claim if shape_cling(draft, draft.entries[at]) is some(cling) { result == cling }
+
+  Draft { original, entries, habits, .. } = draft
 
   // For an unedited mark the original comes before the shape, since “ closes a quotation in German.
-  inherited = inherited_habit(habits, entries, kinds, at)
+  inherited = draft.inherited_habit(at)
   if inherited is some(habit)
       and habit.leans_left != habit.leans_right
       and not has_a_new_shape(original, entries[at]) {
@@ -181,7 +156,8 @@ fn may_be_possessive(entries: [Entry], at: Size) -> Bool {
 }
 
 // Whether a settled mark could be an apostrophe, as in '99, 'cause and goin'.
-fn may_be_apostrophe(entries: [Entry], kinds: [Kind], at: Size, side: Cling) -> Bool {
+fn may_be_apostrophe(draft: Draft, at: Size, side: Cling) -> Bool {
+  Draft { entries, kinds, .. } = draft
   entries.get(at)?.token is some("'" | "‘" | "’") and match side {
     :left => kinds.get(at - 1) == :word
     :right => entries.get(at + 1) is some(next) and not unicode.is_upper(first_char(next.token))
