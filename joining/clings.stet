@@ -15,22 +15,27 @@ pub fn clings_of(original: [Piece], layout: [Space], entries: [Entry]) -> List<C
   claim every at, entry in entries { may_cling(original, entry, result[at]) }
 
   draft = Draft(original, layout, entries)
-  var clings = List.filled_by(entries.size, at => match draft.kinds[at] {
-    :word => Cling.neither
+  var clings = List.filled_by(entries.size, at => cling_unless_quote(draft, at))
+  face_quotes(edit clings, draft)
+  clings.map(cling => cling else panic("every quotation mark faces a side"))
+}
+
+fn cling_unless_quote(draft: Draft, at: Size) -> Cling? {
+  require at < draft.entries.size
+
+  match draft.kinds[at] {
+    :word => :neither
     :opening => if follows_its_word(draft, at) { :right_touching_left } else { :right }
     :closing => :left
     :bracketed => touching(follows_its_word(draft, at), false)
-    :quote => :neither
-    :dash | :currency | :trailing | :symbol => entries[at].facing else {
+    :quote => none
+    :dash | :currency | :trailing | :symbol => draft.entries[at].facing else {
       match draft.inherited_habit(at) {
         some(habit) => touching(habit.leans_left, habit.leans_right)
-        none => usual_cling(entries, at, draft.kinds[at])
+        none => usual_cling(draft.entries, at, draft.kinds[at])
       }
     }
-  })
-
-  face_quotes(edit clings, draft)
-  clings
+  }
 }
 
 // Whether a bracket was written against a word, as in "author(s)", and that word or its replacement

@@ -3,7 +3,7 @@
 
 import ../text/spaced { Piece }
 import ./line_breaks { has_blank_line }
-import ./marks { Cling, Kind, kind_of }
+import ./marks { Kind, Side, kind_of }
 import ./rules { touches }
 
 // A mark leans on a side if it's written against a word there, perhaps with other marks between.
@@ -11,7 +11,7 @@ import ./rules { touches }
 // `tight_side` is the side with no space, if only one is so, whatever the token there is.
 pub data Habit {
   kind: Kind,
-  tight_side: Cling,
+  tight_side: Side?,
   leans_left: Bool = false,
   leans_right: Bool = false,
 }
@@ -67,23 +67,22 @@ pub fn habits_of(original: [Piece]) -> List<Habit> {
   habits
 }
 
-table tight_side(touches_left: Bool, touches_right: Bool) -> Cling {
+table tight_side(touches_left: Bool, touches_right: Bool) -> Side? {
   true  | false => :left
   false | true  => :right
-  _     | _     => :neither
+  _     | _     => none
 }
 
 // The side that a quotation mark faced, if it touched only that one, and that shows even where it
 // leans on no word. It doesn't in (« oui »), whose marks touch what's outside them.
-pub fn evident_side(original: [Piece], habits: [Habit], slot: Size) -> Cling? {
+pub fn evident_side(original: [Piece], habits: [Habit], slot: Size) -> Side? {
   require slot < original.size and habits.size == original.size
-  claim if result is some(side) { side == habits[slot].tight_side and side is :left | :right }
+  claim if result is some(side) { habits[slot].tight_side == side }
 
-  side = habits[slot].tight_side
+  side = try habits[slot].tight_side
   (step, spaced) = match side {
     :left => (-1, slot + 1)
     :right => (1, slot)
-    else => return none
   }
 
   if original.get(spaced) is some(piece) and has_blank_line(piece.space) { return side }

@@ -17,6 +17,14 @@ pub table Cling       | to_left: Bool | to_right: Bool | pulls_left: Bool | pull
   touches_both        | true          | true           | false            | false
 }
 
+// The side that a quotation mark faces, which is the right if it opens and the left if it closes.
+pub table Side | cling: Cling {
+  left         | :left
+  right        | :right
+}
+
+pub fn Cling.side(self) -> Side? { Side.all.first_where(side => side.cling == self) }
+
 // The endings of contractions count as closing marks, and slashes as dashes. A trailing mark is a
 // symbol that usually follows its word, such as % or an ellipsis. A bracketed one, such as [...],
 // closes what it opens.

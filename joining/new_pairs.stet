@@ -1,7 +1,7 @@
 // Settles the new quotation marks of a paragraph that has several, from that paragraph alone. Each
 // list of marks here is of one family, and in the text's order.
 
-import ./marks { Cling, Kind }
+import ./marks { Kind, Side }
 import ./paragraphs { Paragraphs }
 import ./turns { Mark, in_turns }
 
@@ -73,13 +73,13 @@ fn paired_off(new_marks: [Located], old_marks: [Located], kinds: [Kind]) -> List
 
     interrupts = opener_before(old_marks, first.mark.at, second.paragraphs.first) is not none
       and closer_after(old_marks, second.mark.at, first.paragraphs.last) is not none
-    sides: [Cling; 2] = if interrupts { [:left, :right] } else { [:right, :left] }
+    sides: [Side; 2] = if interrupts { [:left, :right] } else { [:right, :left] }
 
     // The neighbors mislead in `type "?"`. Among more marks, those two may as well end one
     // quotation and start the next.
     is_misled = are_alone and encloses_only_marks(first, second, kinds)
     for index, mark in [first.mark, second.mark] {
-      if not (mark.side == :neither or mark.side == sides[index] or is_misled) { return none }
+      if not (mark.side is none or mark.side == sides[index] or is_misled) { return none }
       settled.push(Mark { ..mark, side: sides[index] })
     }
   }

@@ -11,12 +11,12 @@ pub data Paragraphs { first: Int, last: Int }
 
 pub fn Paragraphs.is_at_break(self) -> Bool { @first != @last }
 
-pub fn paragraphs_of(draft: Draft, clings: [Cling]) -> List<Paragraphs> {
+pub fn paragraphs_of(draft: Draft, clings: [Cling?]) -> List<Paragraphs> {
   require clings.size == draft.entries.size
   claim result.size == draft.entries.size
 
   Draft { original, layout, entries, kinds, .. } = draft
-  places = starting_places(layout.size, entries, clings)
+  places = starting_places(layout.size, entries, at => clings[at]?.to_left == true)
   var paragraphs = List.filled(entries.size, Paragraphs { first: 0, last: 0 }), number = 0
   for at in 1..entries.size {
     space = line_break(original, layout, places[at - 1], places[at])

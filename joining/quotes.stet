@@ -9,7 +9,9 @@ import ../text/spaced { Piece }
 import ./draft { Draft }
 import ./entries { Entry }
 import ./habits { Habit, evident_side }
-import ./marks { Cling, Kind, first_char, is_closing_quote, is_opening_quote, is_straight_quote }
+import ./marks {
+  Cling, Kind, Side, first_char, is_closing_quote, is_opening_quote, is_straight_quote,
+}
 import ./new_pairs { Located, in_turns_by_paragraph, whole_pairs }
 import ./paragraphs { Paragraphs, paragraphs_of }
 import ./turns { Mark, in_turns }
@@ -18,39 +20,40 @@ import ./turns { Mark, in_turns }
 const families: List<Text> = ["\"“”", "'‘’", "`"]
 
 // Gives the quotation marks their clings. The other tokens have theirs already.
-pub fn face_quotes(edit clings: [Cling], draft: Draft) {
+pub fn face_quotes(edit clings: [Cling?], draft: Draft) {
   require clings.size == draft.entries.size
   claim follow_shapes(clings, draft)
   claim every at, cling in old clings { draft.kinds[at] == :quote or clings[at] == cling }
 
   for at, entry in draft.entries {
-    if draft.kinds[at] == :quote { clings[at] = entry.facing else settled_cling(draft, at) }
+    if draft.kinds[at] == :quote { clings[at] = entry.facing else own_side(draft, at)?.cling }
   }
 
   for at, side in paired(draft, clings) {
-    if draft.kinds[at] == :quote and clings[at] == :neither { clings[at] = side }
+    if draft.kinds[at] == :quote and clings[at] is none { clings[at] = side?.cling }
   }
 }
 
 // Returns the side that pairing gives each mark.
-fn paired(draft: Draft, clings: [Cling]) -> List<Cling> {
+fn paired(draft: Draft, clings: [Cling?]) -> List<Side?> {
   require clings.size == draft.entries.size
   claim result.size == draft.entries.size
 
   Draft { entries, kinds, .. } = draft
-  var sides = copy clings
+  var sides = List<Side?>.filled(entries.size, none)
   for family in families {
     var marks = List<Mark>()
     for at, entry in entries {
       if kinds[at] != :quote or not family.chars.has(first_char(entry.token)) { continue }
       inherited = draft.inherited_habit(at)
+      side = clings[at]?.side()
       marks.push(Mark {
         at,
-        side: clings[at],
-        tight_side: inherited?.tight_side else :neither,
+        side,
+        tight_side: inherited?.tight_side,
         is_new: inherited is none and is_straight_quote(entry.token),
         may_be_possessive: may_be_possessive(entries, at),
-        may_be_apostrophe: may_be_apostrophe(draft, at, clings[at]),
+        may_be_apostrophe: may_be_apostrophe(draft, at, side),
       })
     }
 
@@ -70,7 +73,7 @@ fn paired(draft: Draft, clings: [Cling]) -> List<Cling> {
   sides
 }
 
-fn set_sides(edit sides: [Cling], marks: [Mark]) {
+fn set_sides(edit sides: [Side?], marks: [Mark]) {
   for mark in marks {
     if mark.at >= sides.size { panic("a mark is one of the tokens") }
     sides[mark.at] = mark.side
@@ -91,10 +94,10 @@ fn in_its_paragraph(mark: Mark, paragraphs: [Paragraphs], kinds: [Kind]) -> Loca
 }
 
 // Whether each mark faces as it did when it was moved, or else as its shape says.
-pub spec fn follow_shapes(clings: [Cling], draft: Draft) -> Bool {
+pub spec fn follow_shapes(clings: [Cling?], draft: Draft) -> Bool {
   clings.size == draft.entries.size and every at, entry in draft.entries {
     if draft.kinds[at] == :quote and (entry.facing else shape_cling(draft, entry)) is some(cling) {
-      cling == :neither or clings[at] == cling
+      clings[at] == cling
     }
   }
 }
@@ -113,11 +116,11 @@ spec fn shape_cling(draft: Draft, entry: Entry) -> Cling? {
   if is_closing_quote(entry.token) and not faced_right { :left } else { none }
 }
 
-// Returns :neither for a mark that only its neighbors or pairing can settle.
-fn settled_cling(draft: Draft, at: Size) -> Cling {
+// Returns none for a mark that only its neighbors or pairing can settle.
+fn own_side(draft: Draft, at: Size) -> Side? {
   require at < draft.entries.size
   proved require draft.kinds[at] == :quote
-  claim if shape_cling(draft, draft.entries[at]) is some(cling) { result == cling }
+  claim if shape_cling(draft, draft.entries[at]) is some(cling) { result?.cling == cling }
 
   Draft { original, entries, habits, .. } = draft
 
@@ -139,7 +142,7 @@ fn settled_cling(draft: Draft, at: Size) -> Cling {
   match unicode.category(first_char(entries[at].token)) {
     :initial_punctuation => :right
     :final_punctuation => :left
-    else => :neither
+    else => none
   }
 }
 
@@ -156,11 +159,12 @@ fn may_be_possessive(entries: [Entry], at: Size) -> Bool {
 }
 
 // Whether a settled mark could be an apostrophe, as in '99, 'cause and goin'.
-fn may_be_apostrophe(draft: Draft, at: Size, side: Cling) -> Bool {
+fn may_be_apostrophe(draft: Draft, at: Size, side: Side?) -> Bool {
   Draft { entries, kinds, .. } = draft
   entries.get(at)?.token is some("'" | "‘" | "’") and match side {
-    :left => kinds.get(at - 1) == :word
-    :right => entries.get(at + 1) is some(next) and not unicode.is_upper(first_char(next.token))
-    else => false
+    some(:left) => kinds.get(at - 1) == :word
+    some(:right) =>
+      entries.get(at + 1) is some(next) and not unicode.is_upper(first_char(next.token))
+    none => false
   }
 }

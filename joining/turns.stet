@@ -1,14 +1,14 @@
 // Settles quotation marks by their neighbors, or by having them take turns to open and to close.
 
-import ./marks { Cling, Kind }
+import ./marks { Kind, Side }
 
-// A quotation mark, at its position among the tokens. Its `side` is :neither until it's settled.
+// A quotation mark, at its position among the tokens. Its `side` is none until it's settled.
 // `tight_side` is from its habit. It's new if it's straight, and doesn't stand for one of the
 // original's.
 pub data Mark {
   at: Size,
-  side: Cling,
-  tight_side: Cling,
+  side: Side?,
+  tight_side: Side?,
   is_new: Bool,
   may_be_possessive: Bool,
   may_be_apostrophe: Bool,
@@ -16,22 +16,20 @@ pub data Mark {
 
 // Settles a mark if its neighbors can. It has none at an end of its text or its paragraph.
 pub fn Mark.between(self, before: Kind?, after: Kind?) -> Mark {
-  if @side != :neither { return self }
-  Mark { ..self, side: agreed(@tight_side, cling_by_neighbors(before, after)) }
+  if @side is not none { return self }
+  Mark { ..self, side: agreed(@tight_side, side_by_neighbors(before, after)) }
 }
 
-fn cling_by_neighbors(before: Kind?, after: Kind?) -> Cling {
+fn side_by_neighbors(before: Kind?, after: Kind?) -> Side? {
   if before is none | some(:opening) { return :right }
-  if after is none | some(:closing) { :left } else { :neither }
+  if after is none | some(:closing) { :left } else { none }
 }
 
 // The neighbors mislead in `type "?"`, and the spacing does in `say " hi ".`, so where the two
 // disagree, it's left to pairing.
-table agreed(by_spacing: Cling, by_neighbors: Cling) -> Cling {
-  :left    | :right => :neither
-  :right   | :left  => :neither
-  :neither | _      => by_neighbors
-  _        | _      => by_spacing
+fn agreed(by_spacing: Side?, by_neighbors: Side?) -> Side? {
+  if by_spacing is none or by_neighbors is none { return by_spacing else by_neighbors }
+  if by_spacing == by_neighbors { by_spacing } else { none }
 }
 
 // Returns the marks, which are of one family, with all of them settled.
@@ -40,7 +38,7 @@ pub fn in_turns(take marks: List<Mark>) -> List<Mark> {
 
   var start: Size = 0
   for end in 0..=marks.size {
-    if marks.get(end)?.side == :neither { continue }
+    if end < marks.size and marks[end].side is none { continue }
     take_turns(edit marks[start..end], marks.get(start - 1), marks.get(end))
     start = end + 1
   }
@@ -56,7 +54,7 @@ fn take_turns(edit unsettled: [Mark], before: Mark?, after: Mark?) {
   // An old mark that opens and is never closed, as in 'cause, mustn't turn the later pairs inside
   // out. A new one just takes its turn.
   var is_open =
-    before is some(Mark { side: :right, is_new, .. }) and (is_new or is_odd or next_closes)
+    before is some(Mark { side: some(:right), is_new, .. }) and (is_new or is_odd or next_closes)
 
   has_spare = is_odd == (is_open == next_closes)
   possessive = if has_spare {
