@@ -2,10 +2,8 @@
 // list of marks here is of one family, and in the text's order.
 
 import ./marks { Kind, Side }
-import ./paragraphs { Paragraphs }
-import ./turns { Mark, in_turns }
-
-pub data Located { mark: Mark, paragraphs: Paragraphs }
+import ./quote_marks { Located, Mark }
+import ./turns { in_turns }
 
 // Returns the new marks that make whole pairs, each within one paragraph.
 pub fn whole_pairs(marks: [Located], kinds: [Kind]) -> List<Mark> {

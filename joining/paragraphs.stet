@@ -5,31 +5,33 @@ import ./entries { Entry }
 import ./line_breaks { has_blank_line, line_break, starting_places }
 import ./marks { Cling, Kind }
 
-// The numbers of the paragraphs that a token may be in. A mark that's inserted at a paragraph break
-// has more than one, since it ends the first if it closes, and starts the last if it opens.
-pub data Paragraphs { first: Int, last: Int }
+// The numbers of the first and the last paragraph that one token may be in. They differ only for a
+// mark that's inserted at a paragraph break, which ends the first if it closes, and starts the last
+// if it opens.
+pub data ParagraphRange { first: Int, last: Int }
 
-pub fn Paragraphs.is_at_break(self) -> Bool { @first != @last }
+pub fn ParagraphRange.is_at_break(self) -> Bool { @first != @last }
 
-pub fn paragraphs_of(draft: Draft, clings: [Cling?]) -> List<Paragraphs> {
+// Returns a range for each token. `clings` has none for a quotation mark that's still undecided.
+pub fn paragraph_ranges(draft: Draft, clings: [Cling?]) -> List<ParagraphRange> {
   require clings.size == draft.entries.size
   claim result.size == draft.entries.size
 
   Draft { original, layout, entries, kinds, .. } = draft
   places = starting_places(layout.size, entries, at => clings[at]?.to_left == true)
-  var paragraphs = List.filled(entries.size, Paragraphs { first: 0, last: 0 }), number = 0
+  var ranges = List.filled(entries.size, ParagraphRange { first: 0, last: 0 }), number = 0
   for at in 1..entries.size {
     space = line_break(original, layout, places[at - 1], places[at])
     if space is some(slot) and has_blank_line(original[slot].space) { number += 1 }
-    first = if is_loose(entries[at], kinds[at]) { paragraphs[at - 1].first } else { number }
-    paragraphs[at] = Paragraphs { first, last: number }
+    first = if is_loose(entries[at], kinds[at]) { ranges[at - 1].first } else { number }
+    ranges[at] = ParagraphRange { first, last: number }
   }
 
   for at in reverse 1..entries.size {
-    if is_loose(entries[at - 1], kinds[at - 1]) { paragraphs[at - 1].last = paragraphs[at].last }
+    if is_loose(entries[at - 1], kinds[at - 1]) { ranges[at - 1].last = ranges[at].last }
   }
 
-  paragraphs
+  ranges
 }
 
 // Whether a token has no line of its own, and goes on that of the token that it clings to.

@@ -9,12 +9,11 @@ import ../text/spaced { Piece }
 import ./draft { Draft }
 import ./entries { Entry }
 import ./habits { Habit, evident_side }
-import ./marks {
-  Cling, Kind, Side, first_char, is_closing_quote, is_opening_quote, is_straight_quote,
-}
-import ./new_pairs { Located, in_turns_by_paragraph, whole_pairs }
-import ./paragraphs { Paragraphs, paragraphs_of }
-import ./turns { Mark, in_turns }
+import ./marks { Cling, Side, first_char, is_closing_quote, is_opening_quote }
+import ./new_pairs { in_turns_by_paragraph, whole_pairs }
+import ./paragraphs { paragraph_ranges }
+import ./quote_marks { Mark, marks_of }
+import ./turns { in_turns }
 
 // Marks are paired only within their family.
 const families: List<Text> = ["\"“”", "'‘’", "`"]
@@ -42,29 +41,14 @@ fn paired(draft: Draft, clings: [Cling?]) -> List<Side?> {
   Draft { entries, kinds, .. } = draft
   var sides = List<Side?>.filled(entries.size, none)
   for family in families {
-    var marks = List<Mark>()
-    for at, entry in entries {
-      if kinds[at] != :quote or not family.chars.has(first_char(entry.token)) { continue }
-      inherited = draft.inherited_habit(at)
-      side = clings[at]?.side()
-      marks.push(Mark {
-        at,
-        side,
-        tight_side: inherited?.tight_side,
-        is_new: inherited is none and is_straight_quote(entry.token),
-        may_be_possessive: may_be_possessive(entries, at),
-        may_be_apostrophe: may_be_apostrophe(draft, at, side),
-      })
-    }
-
-    across_text =
-      in_turns(marks.map(mark => mark.between(kinds.get(mark.at - 1), kinds.get(mark.at + 1))))
+    marks = marks_of(draft, clings, family)
+    across_text = in_turns(marks.map(mark => mark.in_the_text(kinds)))
     set_sides(edit sides, across_text)
 
     // Each of these overrules the one before, for the marks that it can settle.
     if marks.count(mark => mark.is_new) > 1 {
-      paragraphs = paragraphs_of(draft, clings)
-      located = marks.map(mark => in_its_paragraph(mark, paragraphs, kinds))
+      ranges = paragraph_ranges(draft, clings)
+      located = marks.map(mark => mark.in_its_paragraph(kinds, ranges))
       set_sides(edit sides, in_turns_by_paragraph(located))
       set_sides(edit sides, whole_pairs(located, kinds))
     }
@@ -78,19 +62,6 @@ fn set_sides(edit sides: [Side?], marks: [Mark]) {
     if mark.at >= sides.size { panic("a mark is one of the tokens") }
     sides[mark.at] = mark.side
   }
-}
-
-// Returns a mark as it would be if its paragraph were the whole text.
-fn in_its_paragraph(mark: Mark, paragraphs: [Paragraphs], kinds: [Kind]) -> Located {
-  own = paragraphs.get(mark.at) else panic("a mark is one of the tokens")
-  is_first = paragraphs.get(mark.at - 1)?.last != own.last
-  is_last = paragraphs.get(mark.at + 1)?.first != own.first
-  alone = Mark { ..mark, may_be_possessive: mark.may_be_possessive and not is_first }
-  if own.is_at_break() { return Located { mark: alone, paragraphs: own } }
-
-  before = if is_first { none } else { kinds.get(mark.at - 1) }
-  after = if is_last { none } else { kinds.get(mark.at + 1) }
-  Located { mark: alone.between(before, after), paragraphs: own }
 }
 
 // Whether each mark faces as it did when it was moved, or else as its shape says.
@@ -151,20 +122,4 @@ fn own_side(draft: Draft, at: Size) -> Side? {
 fn has_a_new_shape(original: [Piece], entry: Entry) -> Bool {
   entry.token is "“" | "‘" | "«" | "‹" | "”" | "»" | "›"
     and original.get(entry.slot else -1)?.token != entry.token
-}
-
-// Whether a mark could be the apostrophe in "the dogs' bowls".
-fn may_be_possessive(entries: [Entry], at: Size) -> Bool {
-  entries.get(at)?.token == "'" and entries.get(at - 1)?.token.bytes.last() is some('s' | 'S')
-}
-
-// Whether a settled mark could be an apostrophe, as in '99, 'cause and goin'.
-fn may_be_apostrophe(draft: Draft, at: Size, side: Side?) -> Bool {
-  Draft { entries, kinds, .. } = draft
-  entries.get(at)?.token is some("'" | "‘" | "’") and match side {
-    some(:left) => kinds.get(at - 1) == :word
-    some(:right) =>
-      entries.get(at + 1) is some(next) and not unicode.is_upper(first_char(next.token))
-    none => false
-  }
 }

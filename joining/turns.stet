@@ -1,36 +1,6 @@
-// Settles quotation marks by their neighbors, or by having them take turns to open and to close.
+// Settles quotation marks by having them take turns to open and to close.
 
-import ./marks { Kind, Side }
-
-// A quotation mark, at its position among the tokens. Its `side` is none until it's settled.
-// `tight_side` is from its habit. It's new if it's straight, and doesn't stand for one of the
-// original's.
-pub data Mark {
-  at: Size,
-  side: Side?,
-  tight_side: Side?,
-  is_new: Bool,
-  may_be_possessive: Bool,
-  may_be_apostrophe: Bool,
-}
-
-// Settles a mark if its neighbors can. It has none at an end of its text or its paragraph.
-pub fn Mark.between(self, before: Kind?, after: Kind?) -> Mark {
-  if @side is not none { return self }
-  Mark { ..self, side: agreed(@tight_side, side_by_neighbors(before, after)) }
-}
-
-fn side_by_neighbors(before: Kind?, after: Kind?) -> Side? {
-  if before is none | some(:opening) { return :right }
-  if after is none | some(:closing) { :left } else { none }
-}
-
-// The neighbors mislead in `type "?"`, and the spacing does in `say " hi ".`, so where the two
-// disagree, it's left to pairing.
-fn agreed(by_spacing: Side?, by_neighbors: Side?) -> Side? {
-  if by_spacing is none or by_neighbors is none { return by_spacing else by_neighbors }
-  if by_spacing == by_neighbors { by_spacing } else { none }
-}
+import ./quote_marks { Mark }
 
 // Returns the marks, which are of one family, with all of them settled.
 pub fn in_turns(take marks: List<Mark>) -> List<Mark> {
