@@ -15,7 +15,7 @@ pub fn places(original: [Piece], layout: [Space], entries: [Entry], clings: [Cli
   require clings.size == entries.size
   claim result.size == entries.size
 
-  var places = starting_places(layout.size, entries, at => clings[at].to_left)
+  var places = starting_places(layout.size, entries, clings)
 
   // A line break moves past a mark that has to cling across it, but never into unedited text.
   for at in 1..entries.size {
@@ -34,11 +34,8 @@ pub fn places(original: [Piece], layout: [Space], entries: [Entry], clings: [Cli
 }
 
 // The places that tokens have before any mark pulls its neighbor onto its line.
-pub fn starting_places(
-  place_count: Size,
-  entries: [Entry],
-  clings_left: fn(Size) -> Bool,
-) -> List<Size> {
+pub fn starting_places(place_count: Size, entries: [Entry], clings: [Cling]) -> List<Size> {
+  require clings.size == entries.size
   claim result.size == entries.size
 
   var places = List<Size>.filled(entries.size, 0), previous = -1, run_start: Size = 0
@@ -49,7 +46,7 @@ pub fn starting_places(
     for inserted in run_start..at {
       places[inserted] = if next - previous > 1 {
         min(previous + 1 + (inserted - run_start), next - 1)  // It stands in for a removed token.
-      } else if previous >= 0 and (next == place_count or clings_left(run_start)) {
+      } else if previous >= 0 and (next == place_count or clings[run_start].to_left) {
         previous
       } else {
         next

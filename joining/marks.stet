@@ -23,7 +23,13 @@ pub table Side | cling: Cling {
   right        | :right
 }
 
-pub fn Cling.side(self) -> Side? { Side.all.first_where(side => side.cling == self) }
+pub fn Cling.side(self) -> Side? {
+  match self {
+    :left => :left
+    :right => :right
+    else => none
+  }
+}
 
 // The endings of contractions count as closing marks, and slashes as dashes. A trailing mark is a
 // symbol that usually follows its word, such as % or an ellipsis. A bracketed one, such as [...],

@@ -1,72 +1,56 @@
-// Settles the new quotation marks of a paragraph that has several, from that paragraph alone. Each
+// Decides the new quotation marks that make whole pairs, each from its own paragraph alone. Each
 // list of marks here is of one family, and in the text's order.
 
 import ./marks { Kind, Side }
 import ./quote_marks { Located, Mark }
-import ./turns { in_turns }
+import ./turns { turns_in_paragraphs }
 
-// Returns the new marks that make whole pairs, each within one paragraph.
-pub fn whole_pairs(marks: [Located], kinds: [Kind]) -> List<Mark> {
-  old_marks = settled_alone(marks.filter(located => not located.mark.is_new))
-  new_marks = marks.filter(located => located.mark.is_new)
+// Returns the side of each new mark that's in a whole pair. The other marks get none.
+pub fn whole_pairs(marks: [Located], kinds: [Kind]) -> List<Side?> {
+  claim result.size == marks.size
+
+  old_marks = old_marks_alone(marks)
+  new_indexes = List.filled_by(marks.size, index => index).filter(index => marks[index].mark.is_new)
+  new_marks = new_indexes.map(index => marks[index])
 
   // A mark at a break could complete a pair on either side, so those two paragraphs go together.
-  var settled = List<Mark>(), start: Size = 0
+  var sides = List<Side?>.filled(marks.size, none), start: Size = 0
   for end in 1..=new_marks.size {
     if new_marks.get(end) is some(next) and may_share_a_paragraph(new_marks[end - 1], next) {
       continue
     }
 
-    if paired_off(new_marks[start..end], old_marks, kinds) is some(pairs) { settled.append(pairs) }
+    if paired_off(new_marks[start..end], old_marks, kinds) is some(paired) {
+      for offset, side in paired { sides[new_indexes[start + offset]] = side }
+    }
+
     start = end
   }
 
-  settled
-}
-
-// Returns the new marks of each paragraph that has several, as they face when they take turns
-// there.
-pub fn in_turns_by_paragraph(marks: [Located]) -> List<Mark> {
-  // A mark at a break goes to the side that it faces in the whole text, where '99 opens nothing.
-  across_text = in_turns(marks.map((Located { mark, .. }) => {
-    if mark.may_be_apostrophe { Mark { ..mark, side: :left } } else { mark }
-  }))
-
-  var numbered = List<(Int, Mark)>(), number = 0
-  for index, Located { mark, paragraphs } in marks {
-    faced = if paragraphs.is_at_break() { across_text[index] } else { mark }
-    number = max(number, if faced.side == :right { paragraphs.last } else { paragraphs.first })
-    numbered.push((number, faced))
-  }
-
-  var settled = List<Mark>()
-  for paragraph in numbered.chunks_by(item => item.0) {
-    new_marks = in_turns(paragraph.map(item => item.1)).filter(mark => mark.is_new)
-    if new_marks.size > 1 { settled.append(new_marks) }
-  }
-
-  settled
+  sides
 }
 
 fn may_share_a_paragraph(earlier: Located, later: Located) -> Bool {
   earlier.paragraphs.last >= later.paragraphs.first
 }
 
-// Has each paragraph's marks take turns by themselves.
-fn settled_alone(marks: [Located]) -> List<Located> {
-  marks.chunks_by(located => located.paragraphs).flat_map(paragraph => {
-    settled = in_turns(paragraph.map(located => located.mark))
-    List.filled_by(paragraph.size, index => Located { ..paragraph[index], mark: settled[index] })
-  })
+// Returns the old marks, with the sides that they'd have if there were no new ones.
+fn old_marks_alone(marks: [Located]) -> List<Located> {
+  var old_marks = marks.filter(located => not located.mark.is_new)
+  for index, side in turns_in_paragraphs(old_marks) { old_marks[index].mark.side = side }
+  old_marks
 }
 
-// Settles new marks two by two. Returns none if any two aren't a pair, or a mark is already known
-// to face the other way.
-fn paired_off(new_marks: [Located], old_marks: [Located], kinds: [Kind]) -> List<Mark>? {
+// Returns the sides of new marks, taken two by two. Returns none if any two aren't a pair, or a
+// mark is already known to face the other way.
+fn paired_off(new_marks: [Located], old_marks: [Located], kinds: [Kind]) -> List<Side>? {
+  claim if result is some(sides) { sides.size == new_marks.size }
+
+  if new_marks.size % 2 == 1 { return none }
   are_alone = new_marks.size == 2
-  var settled = List<Mark>()
-  for two in new_marks.chunks(2) {
-    [first, second] = two else return none
+  var paired = List<Side>()
+  while paired.size < new_marks.size {
+    (first, second) = (new_marks[paired.size], new_marks[paired.size + 1])
     if not is_pair(first, second, old_marks, kinds, are_alone) { return none }
 
     interrupts = opener_before(old_marks, first.mark.at, second.paragraphs.first) is not none
@@ -78,11 +62,12 @@ fn paired_off(new_marks: [Located], old_marks: [Located], kinds: [Kind]) -> List
     is_misled = are_alone and encloses_only_marks(first, second, kinds)
     for index, mark in [first.mark, second.mark] {
       if not (mark.side is none or mark.side == sides[index] or is_misled) { return none }
-      settled.push(Mark { ..mark, side: sides[index] })
     }
+
+    paired.extend(sides)
   }
 
-  settled
+  paired
 }
 
 // `are_alone` says that there's no other new mark for either to pair with.

@@ -18,7 +18,9 @@ pub fn paragraph_ranges(draft: Draft, clings: [Cling?]) -> List<ParagraphRange> 
   claim result.size == draft.entries.size
 
   Draft { original, layout, entries, kinds, .. } = draft
-  places = starting_places(layout.size, entries, at => clings[at]?.to_left == true)
+
+  // An undecided mark starts out on the line that it would have if it were spaced like a word.
+  places = starting_places(layout.size, entries, clings.map(cling => cling else :neither))
   var ranges = List.filled(entries.size, ParagraphRange { first: 0, last: 0 }), number = 0
   for at in 1..entries.size {
     space = line_break(original, layout, places[at - 1], places[at])

@@ -21,8 +21,20 @@ pub data Mark {
 // A mark as it's seen within its paragraph.
 pub data Located { mark: Mark, paragraphs: ParagraphRange }
 
-// Returns the marks that start with one of the characters of `family`, in the text's order.
-pub fn marks_of(draft: Draft, clings: [Cling?], family: Str) -> List<Mark> {
+// Marks are paired only within their family.
+pub type Family = double | single | backtick
+
+pub fn family_of(token: Str) -> Family? {
+  match first_char(token) {
+    '"' | '“' | '”' => :double
+    '\'' | '‘' | '’' => :single
+    '`' => :backtick
+    else => none
+  }
+}
+
+// Returns a family's marks, in the text's order.
+pub fn marks_of(draft: Draft, clings: [Cling?], family: Family) -> List<Mark> {
   require clings.size == draft.entries.size
   claim every mark in result {
     mark.at < draft.kinds.size and draft.kinds[mark.at] == :quote
@@ -30,7 +42,7 @@ pub fn marks_of(draft: Draft, clings: [Cling?], family: Str) -> List<Mark> {
 
   var marks = List<Mark>()
   for at, entry in draft.entries {
-    if draft.kinds[at] != :quote or not family.chars.has(first_char(entry.token)) { continue }
+    if draft.kinds[at] != :quote or family_of(entry.token) != family { continue }
     (side, inherited) = (clings[at]?.side(), draft.inherited_habit(at))
     marks.push(Mark {
       at,

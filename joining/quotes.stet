@@ -1,22 +1,23 @@
-// Works out which quotation marks open and which close.
+// Works out which quotation marks open and which close. Of these rules, the first that has an
+// answer for a mark decides it:
 //
-// Most are settled one by one: by how they faced when they were moved, by the original's spacing,
-// by their shape or by their neighbors. The straight ones that are left take turns to open and to
-// close. Where a paragraph has several new ones, no other paragraph has a say in those.
+// 1. A mark that was moved faces as it did.
+// 2. It faces the way that the original's spacing shows.
+// 3. A curly mark goes by its shape.
+// 4. A new mark that makes a whole pair within a paragraph faces as that pair does.
+// 5. One of several new marks in a paragraph goes by its neighbors there, or takes its turn there.
+// 6. It goes by its neighbors in the whole text, or takes its turn there.
 
 import unicode
 import ../text/spaced { Piece }
 import ./draft { Draft }
 import ./entries { Entry }
 import ./habits { Habit, evident_side }
-import ./marks { Cling, Side, first_char, is_closing_quote, is_opening_quote }
-import ./new_pairs { in_turns_by_paragraph, whole_pairs }
-import ./paragraphs { paragraph_ranges }
-import ./quote_marks { Mark, marks_of }
-import ./turns { in_turns }
-
-// Marks are paired only within their family.
-const families: List<Text> = ["\"“”", "'‘’", "`"]
+import ./marks { Cling, Kind, Side, first_char, is_closing_quote, is_opening_quote }
+import ./new_pairs { whole_pairs }
+import ./paragraphs { ParagraphRange, paragraph_ranges }
+import ./quote_marks { Family, Mark, family_of, marks_of }
+import ./turns { turns_in_text, turns_of_several_new }
 
 // Gives the quotation marks their clings. The other tokens have theirs already.
 pub fn face_quotes(edit clings: [Cling?], draft: Draft) {
@@ -24,45 +25,49 @@ pub fn face_quotes(edit clings: [Cling?], draft: Draft) {
   claim follow_shapes(clings, draft)
   claim every at, cling in old clings { draft.kinds[at] == :quote or clings[at] == cling }
 
+  var undecided = List<Family>()
   for at, entry in draft.entries {
-    if draft.kinds[at] == :quote { clings[at] = entry.facing else own_side(draft, at)?.cling }
-  }
-
-  for at, side in paired(draft, clings) {
-    if draft.kinds[at] == :quote and clings[at] is none { clings[at] = side?.cling }
-  }
-}
-
-// Returns the side that pairing gives each mark.
-fn paired(draft: Draft, clings: [Cling?]) -> List<Side?> {
-  require clings.size == draft.entries.size
-  claim result.size == draft.entries.size
-
-  Draft { entries, kinds, .. } = draft
-  var sides = List<Side?>.filled(entries.size, none)
-  for family in families {
-    marks = marks_of(draft, clings, family)
-    across_text = in_turns(marks.map(mark => mark.in_the_text(kinds)))
-    set_sides(edit sides, across_text)
-
-    // Each of these overrules the one before, for the marks that it can settle.
-    if marks.count(mark => mark.is_new) > 1 {
-      ranges = paragraph_ranges(draft, clings)
-      located = marks.map(mark => mark.in_its_paragraph(kinds, ranges))
-      set_sides(edit sides, in_turns_by_paragraph(located))
-      set_sides(edit sides, whole_pairs(located, kinds))
+    if draft.kinds[at] != :quote { continue }
+    clings[at] = entry.facing else own_side(draft, at)?.cling
+    if clings[at] is none and family_of(entry.token) is some(family) {
+      undecided.push_unique(family)
     }
   }
 
-  sides
-}
+  // The paragraphs are found before any mark is paired, so that no family affects another.
+  families = undecided.map(family => marks_of(draft, clings, family))
+  ranges: List<ParagraphRange> = if families.any(has_several_new) {
+    paragraph_ranges(draft, clings)
+  } else {
+    []
+  }
 
-fn set_sides(edit sides: [Side?], marks: [Mark]) {
-  for mark in marks {
-    if mark.at >= sides.size { panic("a mark is one of the tokens") }
-    sides[mark.at] = mark.side
+  for marks in families {
+    for index, side in paired_sides(marks, draft.kinds, ranges) {
+      at = marks[index].at
+      if clings[at] is none { clings[at] = side.cling }
+    }
   }
 }
+
+// Applies rules 4 to 6 to the marks of one family.
+fn paired_sides(marks: [Mark], kinds: [Kind], ranges: [ParagraphRange]) -> List<Side> {
+  proved require if has_several_new(marks) {
+    every mark in marks { mark.at < ranges.size }
+  }
+
+  claim result.size == marks.size
+
+  in_text = turns_in_text(marks, kinds)
+  if not has_several_new(marks) { return in_text }
+
+  located = marks.map(mark => mark.in_its_paragraph(kinds, ranges))
+  in_pair = whole_pairs(located, kinds)
+  in_paragraph = turns_of_several_new(located)
+  List.filled_by(marks.size, index => in_pair[index] else in_paragraph[index] else in_text[index])
+}
+
+fn has_several_new(marks: [Mark]) -> Bool { marks.count(mark => mark.is_new) > 1 }
 
 // Whether each mark faces as it did when it was moved, or else as its shape says.
 pub spec fn follow_shapes(clings: [Cling?], draft: Draft) -> Bool {
@@ -87,7 +92,7 @@ spec fn shape_cling(draft: Draft, entry: Entry) -> Cling? {
   if is_closing_quote(entry.token) and not faced_right { :left } else { none }
 }
 
-// Returns none for a mark that only its neighbors or pairing can settle.
+// Applies rules 2 and 3.
 fn own_side(draft: Draft, at: Size) -> Side? {
   require at < draft.entries.size
   proved require draft.kinds[at] == :quote

@@ -1,24 +1,83 @@
-// Settles quotation marks by having them take turns to open and to close.
+// Decides quotation marks by having them take turns to open and to close, through the whole text or
+// within each paragraph. Each list of marks here is of one family, and in the text's order.
 
-import ./quote_marks { Mark }
+import ./marks { Kind, Side }
+import ./paragraphs { ParagraphRange }
+import ./quote_marks { Located, Mark }
 
-// Returns the marks, which are of one family, with all of them settled.
-pub fn in_turns(take marks: List<Mark>) -> List<Mark> {
-  claim result.size == old marks.size
+// Returns the side of each mark, as all of the text's marks take turns.
+pub fn turns_in_text(marks: [Mark], kinds: [Kind]) -> List<Side> {
+  claim result.size == marks.size
 
-  var start: Size = 0
-  for end in 0..=marks.size {
-    if end < marks.size and marks[end].side is none { continue }
-    take_turns(edit marks[start..end], marks.get(start - 1), marks.get(end))
-    start = end + 1
-  }
-
-  marks
+  in_turns(marks.map(mark => mark.in_the_text(kinds)))
 }
 
-// Settles the marks that lie between two settled ones.
-fn take_turns(edit unsettled: [Mark], before: Mark?, after: Mark?) {
-  is_odd = unsettled.size % 2 == 1
+// Returns the side of each mark, as the marks of each paragraph take turns by themselves.
+pub fn turns_in_paragraphs(marks: [Located]) -> List<Side> {
+  claim result.size == marks.size
+
+  marks
+    .chunks_by(located => located.paragraphs)
+    .flat_map(paragraph => { in_turns(paragraph.map(located => located.mark)) })
+}
+
+// Returns the side of each new mark whose paragraph has several, as they take turns there. The
+// other marks get none.
+pub fn turns_of_several_new(marks: [Located]) -> List<Side?> {
+  claim result.size == marks.size
+
+  placed = each_in_one_paragraph(marks)
+  sides = turns_in_paragraphs(placed)
+  has_several_new = placed.chunks_by(located => located.paragraphs).flat_map(paragraph => {
+    List.filled(paragraph.size, paragraph.count(located => located.mark.is_new) > 1)
+  })
+
+  List.filled_by(marks.size, index => {
+    if marks[index].mark.is_new and has_several_new[index] { sides[index] } else { none }
+  })
+}
+
+// Puts a mark at a break in the paragraph that it faces in the whole text, where '99 opens nothing.
+fn each_in_one_paragraph(marks: [Located]) -> List<Located> {
+  claim result.size == marks.size
+
+  across_text = in_turns(marks.map((Located { mark, .. }) => {
+    if mark.may_be_apostrophe { Mark { ..mark, side: :left } } else { mark }
+  }))
+
+  var placed = List<Located>(), number = 0
+  for index, Located { mark, paragraphs } in marks {
+    side = if paragraphs.is_at_break() { some(across_text[index]) } else { mark.side }
+    number = max(number, if side == :right { paragraphs.last } else { paragraphs.first })
+    placed.push(Located {
+      mark: Mark { ..mark, side },
+      paragraphs: ParagraphRange { first: number, last: number },
+    })
+  }
+
+  placed
+}
+
+// A mark whose side is known keeps it, and those between two such marks take turns.
+fn in_turns(marks: [Mark]) -> List<Side> {
+  claim result.size == marks.size
+
+  var sides = List<Side>()
+  for at, mark in marks {
+    side = mark.side else continue
+    take_turns(edit sides, marks[sides.size..at], marks.get(sides.size - 1), mark)
+    sides.push(side)
+  }
+
+  take_turns(edit sides, marks[sides.size..], marks.get(sides.size - 1), none)
+  sides
+}
+
+// Adds the sides of the marks that lie between `before` and `after`.
+fn take_turns(edit sides: List<Side>, undecided: [Mark], before: Mark?, after: Mark?) {
+  claim sides.size == old sides.size + undecided.size
+
+  is_odd = undecided.size % 2 == 1
   next_closes = after?.side == :left
 
   // An old mark that opens and is never closed, as in 'cause, mustn't turn the later pairs inside
@@ -28,16 +87,16 @@ fn take_turns(edit unsettled: [Mark], before: Mark?, after: Mark?) {
 
   has_spare = is_odd == (is_open == next_closes)
   possessive = if has_spare {
-    unsettled.find_last_where(mark => mark.may_be_possessive)
+    undecided.find_last_where(mark => mark.may_be_possessive)
   } else {
     none
   }
 
-  for index, edit mark in unsettled {
+  for index in 0..undecided.size {
     if index == possessive {
-      mark.side = :left
+      sides.push(:left)
     } else {
-      mark.side = if is_open { :left } else { :right }
+      sides.push(if is_open { :left } else { :right })
       is_open = not is_open
     }
   }
