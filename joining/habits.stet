@@ -2,7 +2,6 @@
 // right, and only the spacing says which way the stars in "*so*" face.
 
 import ../text/spaced { Piece }
-import ./line_breaks { has_blank_line }
 import ./marks { Kind, Side, kind_of }
 import ./rules { touches }
 
@@ -71,32 +70,6 @@ table tight_side(touches_left: Bool, touches_right: Bool) -> Side? {
   true  | false => :left
   false | true  => :right
   _     | _     => none
-}
-
-// The side that a quotation mark faced, if it touched only that one, and that shows even where it
-// leans on no word. It doesn't in (« oui »), whose marks touch what's outside them.
-pub fn evident_side(original: [Piece], habits: [Habit], slot: Size) -> Side? {
-  require slot < original.size and habits.size == original.size
-  claim if result is some(side) { habits[slot].tight_side == side }
-
-  side = try habits[slot].tight_side
-  (step, spaced) = match side {
-    :left => (-1, slot + 1)
-    :right => (1, slot)
-  }
-
-  if original.get(spaced) is some(piece) and has_blank_line(piece.space) { return side }
-
-  var touched = slot + step
-  while 0 < touched < habits.size - 1 and habits[touched].kind == :quote { touched += step }
-  is_evident = match try habits.get(touched)?.kind {
-    :trailing | :currency => true
-    :dash => original[touched].token is not "/" | "\\"
-    // This is an ellipsis too, if it's written as . . .
-    else => original[touched].token == "." and original.get(touched + step)?.token == "."
-  }
-
-  if is_evident { side } else { none }
 }
 
 fn ends_a_word(habit: Habit) -> Bool {

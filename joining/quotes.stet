@@ -12,9 +12,10 @@ import unicode
 import ../text/spaced { Piece }
 import ./draft { Draft }
 import ./entries { Entry }
-import ./habits { Habit, evident_side }
+import ./habits { Habit }
 import ./marks { Cling, Kind, Side, first_char, is_closing_quote, is_opening_quote }
 import ./new_pairs { whole_pairs }
+import ./original_sides { side_from_original }
 import ./paragraphs { ParagraphRange, paragraph_ranges }
 import ./quote_marks { Family, Mark, family_of, marks_of }
 import ./turns { turns_in_text, turns_of_several_new }
@@ -47,6 +48,23 @@ pub fn face_quotes(edit clings: [Cling?], draft: Draft) {
       at = marks[index].at
       if clings[at] is none { clings[at] = side.cling }
     }
+  }
+}
+
+// Applies rules 2 and 3.
+fn own_side(draft: Draft, at: Size) -> Side? {
+  require at < draft.entries.size
+  proved require draft.kinds[at] == :quote
+  claim if shape_cling(draft, draft.entries[at]) is some(cling) { result?.cling == cling }
+
+  side_from_original(draft, at) else side_by_shape(draft.entries[at].token)
+}
+
+fn side_by_shape(token: Str) -> Side? {
+  match unicode.category(first_char(token)) {
+    :initial_punctuation => :right
+    :final_punctuation => :left
+    else => none
   }
 }
 
@@ -92,39 +110,9 @@ spec fn shape_cling(draft: Draft, entry: Entry) -> Cling? {
   if is_closing_quote(entry.token) and not faced_right { :left } else { none }
 }
 
-// Applies rules 2 and 3.
-fn own_side(draft: Draft, at: Size) -> Side? {
-  require at < draft.entries.size
-  proved require draft.kinds[at] == :quote
-  claim if shape_cling(draft, draft.entries[at]) is some(cling) { result?.cling == cling }
-
-  Draft { original, entries, habits, .. } = draft
-
-  // For an unedited mark the original comes before the shape, since “ closes a quotation in German.
-  inherited = draft.inherited_habit(at)
-  if inherited is some(habit)
-      and habit.leans_left != habit.leans_right
-      and not has_a_new_shape(original, entries[at]) {
-    return if habit.leans_left { :left } else { :right }
-  }
-
-  if inherited is not none
-      and entries[at].slot is some(slot)
-      and original.get(slot)?.token == entries[at].token
-      and evident_side(original, habits, slot) is some(side) {
-    return side
-  }
-
-  match unicode.category(first_char(entries[at].token)) {
-    :initial_punctuation => :right
-    :final_punctuation => :left
-    else => none
-  }
-}
-
 // Whether an edit put in a mark whose shape says which way it faces. That of ’ doesn't, since it's
 // also the apostrophe in ’cause.
-fn has_a_new_shape(original: [Piece], entry: Entry) -> Bool {
+spec fn has_a_new_shape(original: [Piece], entry: Entry) -> Bool {
   entry.token is "“" | "‘" | "«" | "‹" | "”" | "»" | "›"
     and original.get(entry.slot else -1)?.token != entry.token
 }
