@@ -114,7 +114,7 @@ pub fn Prose.splice(edit self, start: Int, end: Int, tokens: [Text]) fails EditE
 
   if not (0 <= start <= end <= @entries.size) { fail :out_of_range }
   check_tokens(tokens)
-  @entries.replace_range(start, end, in_place_of(@entries[start..end], tokens))
+  @entries.replace_range(start, end, in_place_of(@entries[start..end], tokens, :splice))
 }
 
 // Inserts a token before the one at `at`, or at the end if `at` is the number of tokens.

@@ -122,5 +122,5 @@ fn entries_of(entries: [Entry], part: Part) -> List<Entry> {
   :edited(:splice(_, _, tokens)) = part else return entries[start..end]
   prove bare(entries)[start..end].map(entry => entry.token)
     == entries[start..end].map(entry => entry.token)
-  in_place_of(entries[start..end], tokens)
+  in_place_of(entries[start..end], tokens, :splice)
 }

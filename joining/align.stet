@@ -1,7 +1,6 @@
 // Finds the edits that turned one list of tokens into another.
 
-import ./entries { Entry, are_in_original_order, comes_from, in_place_of, slot_taken_over }
-import ./marks { is_straight_quote, kind_of }
+import ./entries { Entry, are_in_original_order, comes_from, in_place_of }
 import ./matches { Match, are_all_matches, matches_of }
 
 // From `start` on, `removed` old tokens give way to `added` new ones.
@@ -62,38 +61,15 @@ pub fn aligned(entries: [Entry], tokens: [Text]) -> List<Entry> {
       panic("the matches go through both lists in order")
     }
 
-    aligned.append(replacing(entries[done..before], tokens[aligned.size..after]))
+    aligned.append(in_place_of(entries[done..before], tokens[aligned.size..after], :whole_list))
     aligned.push(entries[before].with_token(tokens[after]))
     done = before + 1
   }
 
-  aligned.append(replacing(entries[done..], tokens[aligned.size..]))
+  aligned.append(in_place_of(entries[done..], tokens[aligned.size..], :whole_list))
 
   // This step makes the next one quick.
   prove aligned.size == tokens.size and every at, entry in aligned { entry.token == tokens[at] }
   prove aligned.map(entry => entry.token) == tokens
   aligned
-}
-
-// Like `in_place_of`, except that where a stretch grew, a new straight quotation mark gets no
-// place. A list doesn't show whether it goes with the replaced tokens, or with the paragraph before
-// or after them.
-fn replacing(replaced: [Entry], tokens: [Text]) -> List<Entry> {
-  claim result.size == tokens.size
-  claim every at, entry in result {
-    entry.token == tokens[at] and entry.slot == slot_taken_over(replaced, tokens, at)
-  }
-
-  claim every entry in result { comes_from(entry, replaced) }
-
-  entries = in_place_of(replaced, tokens)
-  if tokens.size <= replaced.size or replaced.any(entry => kind_of(entry.token) == :quote) {
-    return entries
-  }
-
-  entries.map(entry => if is_straight_quote(entry.token) {
-    Entry { token: entry.token, slot: entry.slot }
-  } else {
-    entry
-  })
 }

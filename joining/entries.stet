@@ -1,7 +1,7 @@
 // The tokens as the user has edited them, and how they relate to the original text.
 
 import ../text/spaced { Piece, is_token }
-import ./marks { Cling, kind_of }
+import ./marks { Cling, is_straight_quote, kind_of }
 import ./rules { may_cling }
 
 // `slot` is the position of the original token that this one is, or that it replaced. A token that
@@ -49,10 +49,13 @@ pub fn kept_space(original: [Piece], left: Entry, right: Entry) -> Str? {
   if is_kept { piece.space } else { none }
 }
 
+// How the user made a replacement. A splice names its run, while a whole list only implies one.
+pub type Source = splice | whole_list
+
 // Returns entries for `tokens` that take over the slots of `replaced`, one for one. If there are
 // more tokens than that, the rest share the last slot. A quotation mark that only happens to land
 // on another gets no slot, since it would take that one's side.
-pub fn in_place_of(replaced: [Entry], tokens: [Text]) -> List<Entry> {
+pub fn in_place_of(replaced: [Entry], tokens: [Text], source: Source) -> List<Entry> {
   claim result.size == tokens.size
   claim every at, entry in result {
     entry.token == tokens[at] and entry.slot == slot_taken_over(replaced, tokens, at)
@@ -63,18 +66,29 @@ pub fn in_place_of(replaced: [Entry], tokens: [Text]) -> List<Entry> {
 
   if replaced.is_empty() { return tokens.map(token => Entry { token }) }
   (old_ranks, new_ranks) = (quote_ranks(replaced.map(entry => entry.token)), quote_ranks(tokens))
+
+  // Where a whole list's stretch grew and had no quotation mark, nothing shows whether a straight
+  // one goes with it, or with the paragraph before or after it. So that mark gets no place.
+  are_marks_loose =
+    source == :whole_list and tokens.size > replaced.size and old_ranks.all(rank => rank is none)
+
   List.filled_by(tokens.size, at => {
     old_at = min(at, replaced.size - 1)
+    is_same = replaced[old_at].token == tokens[at]
     is_new_quote = old_ranks[old_at] is some(old_rank)
       and new_ranks[at] is some(new_rank)
-      and not are_counterparts(
-        old_rank,
-        new_rank,
-        is_same_mark: replaced[old_at].token == tokens[at],
-      )
-    if is_new_quote { return Entry { token: tokens[at] } }
-    entry = replaced[old_at].with_token(tokens[at])
-    if at == old_at { entry } else { Entry { ..entry, facing: none } }
+      and not are_counterparts(old_rank, new_rank, is_same)
+    has_no_place = is_new_quote or (are_marks_loose and is_straight_quote(tokens[at]))
+    Entry {
+      token: tokens[at],
+      slot: if is_new_quote { none } else { replaced[old_at].slot },
+      place: if has_no_place { none } else { replaced[old_at].place },
+      facing: if is_same and at == old_at and not is_new_quote {
+        replaced[old_at].facing
+      } else {
+        none
+      },
+    }
   })
 }
 
