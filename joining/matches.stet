@@ -14,7 +14,18 @@ pub type Position = Int where -1 <= it <= 1 << 56
 // A token's position in the old list and in the new one.
 pub data Match { before: Position, after: Position }
 
-data Lists { before: [Text], after: [Text] }
+pub data Lists { before: [Text], after: [Text] }
+
+// The lists' edges stand in for the matches before the first and after the last, so that each real
+// one has two neighbors. No list of matches holds them.
+const start_edge = Match { before: -1, after: -1 }
+
+fn Lists.end_edge(self) -> Match { Match { before: @before.size, after: @after.size } }
+
+// Returns the match at an index, or the edge that the index is past.
+pub fn Lists.match_at(self, matches: [Match], at: Int) -> Match {
+  if at < 0 { start_edge } else { matches.get(at) else @end_edge() }
+}
 
 fn precedes(a: Match, b: Match) -> Bool { a.before < b.before and a.after < b.after }
 
@@ -23,7 +34,7 @@ pub fn distance(a: Match, b: Match) -> Int { min(b.before - a.before, b.after - 
 
 // Whether the matches go through both lists in order.
 fn Lists.are_in_order(self, matches: [Match]) -> Bool {
-  matches.all(kept => kept.before <= @before.size and kept.after <= @after.size)
+  matches.all(kept => precedes(start_edge, kept) and precedes(kept, @end_edge()))
     and every at in 1..matches.size { precedes(matches[at - 1], matches[at]) }
 }
 
@@ -103,11 +114,10 @@ pub fn matches_of(before: [Text], after: [Text]) -> List<Match> {
   var matches = by_diff(old_keys, new_keys)
   spec changes = diff.items(old_keys, new_keys)
   spec plain = matches
-  proof exact_as_found(lists, plain[1..plain.size - 1], changes)
-  prove lists.count_exact(plain) == 2 + lists.count_exact(plain[1..plain.size - 1])
-  matches = lists.best_of(matches, by_phrases(old_keys, new_keys))
+  proof exact_as_found(lists, plain, changes)
+  matches = best_of(lists, matches, by_phrases(Lists { before: old_keys, after: new_keys }))
   if matches.any(kept => not lists.is_exact(kept)) {
-    matches = lists.best_of(matches, by_diff(before, after))
+    matches = best_of(lists, matches, by_diff(before, after))
   }
 
   if not lists.are_in_order(matches) { panic("a diff goes through both lists in order") }
@@ -116,15 +126,14 @@ pub fn matches_of(before: [Text], after: [Text]) -> List<Match> {
   }
 
   spec found = matches
-  prove every at in 1..found.size - 1 { lists.likeness(found[at]) > 0 }
+  prove every kept in found { lists.likeness(kept) > 0 }
   line_up(edit matches, lists)
   keep_pairs(edit matches, lists, "\"")
   keep_pairs(edit matches, lists, "'")
   prove lists.are_as_alike(matches, found)
   prove lists.are_as_good(found, plain)
-  prove lists.count_exact(found) <= 2 + lists.count_exact(found[1..found.size - 1])
-  proof exact_ones_stay(lists, matches[1..matches.size - 1], found[1..found.size - 1])
-  matches[1..matches.size - 1]
+  proof exact_ones_stay(lists, matches, found)
+  matches
 }
 
 proof fn exact_as_found(lists: Lists, matches: [Match], changes: [diff.ItemChange]) {
@@ -147,55 +156,70 @@ proof fn exact_ones_stay(lists: Lists, matches: [Match], earlier: [Match]) {
   }
 }
 
-// Returns what the diff library finds. The lists' edges count as matches too, so that each real one
-// has two neighbors.
+// Returns what the diff library finds.
 pub fn by_diff(before: [Text], after: [Text]) -> List<Match> {
-  claim result.size == 2 + diff.items(before, after).count(change => change is :same(_, _))
-  claim are_found(result[1..result.size - 1], diff.items(before, after))
-  claim result[0] == Match { before: -1, after: -1 }
-  claim result[result.size - 1] == Match { before: before.size, after: after.size }
+  claim result.size == diff.items(before, after).count(change => change is :same(_, _))
+  claim are_found(result, diff.items(before, after))
 
-  var matches: List<Match> = [Match { before: -1, after: -1 }]
+  var matches = List<Match>()
   changes = diff.items(before, after)
   for done, change in changes {
-    invariant are_found(matches[1..], changes[..done])
+    invariant are_found(matches, changes[..done])
 
     if change is :same(old_at, new_at) { matches.push(Match { before: old_at, after: new_at }) }
   }
 
-  matches + [Match { before: before.size, after: after.size }]
+  matches
 }
 
 fn Lists.is_exact(self, kept: Match) -> Bool { @before.get(kept.before) == @after.get(kept.after) }
 
 // Takes `first`, except for the stretches where `second` parts from it and does better.
-fn Lists.best_of(self, first: [Match], second: [Match]) -> List<Match> {
-  claim @are_as_good(result, first)
+fn best_of(lists: Lists, first: [Match], second: [Match]) -> List<Match> {
+  claim lists.are_as_good(result, first)
 
-  // Each stretch runs from one match that they share to the next.
+  // Each stretch lies between one match that they share and the next.
   var best = List<Match>(), start: Size = 0, other_start: Size = 0, other: Size = 0
-  for at, kept in first {
-    invariant start <= at and other_start <= other and @are_as_good(best, first[..start])
+  for at, shared in first {
+    invariant start <= at and other_start <= other <= second.size
+    invariant lists.are_as_good(best, first[..start])
 
-    while other < second.size and second[other].before < kept.before { other += 1 }
-    if other >= second.size or second[other] != kept { continue }
-    is_better = @merit(second[other_start..other + 1]) > @merit(first[start..at + 1])
-    best.extend(if is_better { second[other_start..other] } else { first[start..at] })
-    start = at
+    while other < second.size and second[other].before < shared.before { other += 1 }
+    if second.get(other) != shared { continue }
+    previous = lists.match_at(first, start - 1)
+    best.extend(better_of(lists, previous, first[start..at], second[other_start..other], shared))
+    best.push(shared)
+    other += 1
+    start = at + 1
     other_start = other
   }
 
-  best + first[start..]
+  previous = lists.match_at(first, start - 1)
+  best + better_of(lists, previous, first[start..], second[other_start..], lists.end_edge())
+}
+
+// Chooses between two ways to get from `previous` to `next`. The first wins a tie.
+fn better_of(
+  lists: Lists,
+  previous: Match,
+  first: [Match],
+  second: [Match],
+  next: Match,
+) -> [Match] {
+  claim lists.are_as_good(result, first)
+
+  is_better = merit(lists, previous, second, next) > merit(lists, previous, first, next)
+  if is_better { second } else { first }
 }
 
 // More matches are better, then more in the same case, and then more that are in line.
-fn Lists.merit(self, matches: [Match]) -> (Int, Int, Int) {
+fn merit(lists: Lists, previous: Match, stretch: [Match], next: Match) -> (Int, Int, Int) {
   var in_line = 0
-  for at in 1..matches.size {
-    if are_in_line(matches[at - 1], matches[at]) { in_line += 1 }
+  for at in 0..=stretch.size {
+    if are_in_line(stretch.get(at - 1) else previous, stretch.get(at) else next) { in_line += 1 }
   }
 
-  (matches.size, matches.count(kept => @is_exact(kept)), in_line)
+  (stretch.size, stretch.count(kept => lists.is_exact(kept)), in_line)
 }
 
 // Case is ignored, or a change of case could match a word with a neighbor on another line.
@@ -212,32 +236,32 @@ fn line_up(edit matches: [Match], lists: Lists) {
   proved require lists.are_in_order(matches)
   claim lists.are_in_order(matches) and lists.are_as_alike(matches, old matches)
 
-  for at in reverse 1..matches.size - 1 {
+  for at in reverse 0..matches.size {
     invariant lists.are_in_order(matches) and lists.are_as_alike(matches, old matches)
 
-    (current, next) = (matches[at], matches[at + 1])
+    (current, next) = (matches[at], lists.match_at(matches, at + 1))
     step = distance(current, next)
     moved = Match { before: next.before - step, after: next.after - step }
-    if lists.allow_move(current, moved) { matches[at] = moved }
+    if may_move(lists, current, moved) { matches[at] = moved }
   }
 
-  for at in 1..matches.size - 1 {
-    (previous, current) = (matches[at - 1], matches[at])
+  for at in 0..matches.size {
+    (previous, current) = (lists.match_at(matches, at - 1), matches[at])
     step = distance(previous, current)
     moved = Match { before: previous.before + step, after: previous.after + step }
-    would_scatter = step > 1 and are_in_line(current, matches[at + 1])
-    if not would_scatter and lists.allow_move(current, moved) { matches[at] = moved }
+    would_scatter = step > 1 and are_in_line(current, lists.match_at(matches, at + 1))
+    if not would_scatter and may_move(lists, current, moved) { matches[at] = moved }
   }
 }
 
 // Whether `moved` is another match, whose tokens are at least as alike as those of `current`.
-fn Lists.allow_move(self, current: Match, moved: Match) -> Bool {
-  proved require @has(current) and @has(moved)
-  claim if result { @likeness(moved) >= @likeness(current) }
+fn may_move(lists: Lists, current: Match, moved: Match) -> Bool {
+  proved require lists.has(current) and lists.has(moved)
+  claim if result { lists.likeness(moved) >= lists.likeness(current) }
 
   if moved == current { return false }
-  (before, after) = (@before[moved.before], @after[moved.after])
-  if @before[current.before] == @after[current.after] {
+  (before, after) = (lists.before[moved.before], lists.after[moved.after])
+  if lists.before[current.before] == lists.after[current.after] {
     before == after
   } else {
     key(before) == key(after)
@@ -254,8 +278,8 @@ fn keep_pairs(edit matches: [Match], lists: Lists, mark: Str) {
 
   parity = Parity { before: odd_counts(lists.before, mark), after: odd_counts(lists.after, mark) }
   var kept_marks = List<Size>(), was_shifted = false
-  for at in 1..matches.size - 1 {
-    invariant every position in kept_marks { 0 < position < matches.size - 1 }
+  for at in 0..matches.size {
+    invariant every position in kept_marks { position < matches.size }
 
     if lists.before[matches[at].before] == mark { kept_marks.push(at) }
   }
@@ -263,11 +287,11 @@ fn keep_pairs(edit matches: [Match], lists: Lists, mark: Str) {
   for index, at in kept_marks {
     invariant lists.are_in_order(matches) and lists.are_as_alike(matches, old matches)
 
-    next = matches[kept_marks.get(index + 1) else (matches.size - 1)]
+    next_mark = lists.match_at(matches, kept_marks.get(index + 1) else matches.size)
     if parity.is_shifted(matches[at]) != was_shifted
-        and parity.is_shifted(next) == was_shifted
-        and lists.alternative(matches[at - 1], matches[at], matches[at + 1]) is some(other) {
-      matches[at] = other
+        and parity.is_shifted(next_mark) == was_shifted {
+      (previous, next) = (lists.match_at(matches, at - 1), lists.match_at(matches, at + 1))
+      if alternative(lists, previous, matches[at], next) is some(other) { matches[at] = other }
     }
 
     was_shifted = parity.is_shifted(matches[at])
@@ -292,14 +316,14 @@ fn odd_counts(tokens: [Text], mark: Str) -> List<Bool> {
 
 // Returns `current` with one of its tokens swapped for the nearest equal one that's unmatched, if
 // that takes no more edits.
-fn Lists.alternative(self, previous: Match, current: Match, next: Match) -> Match? {
+fn alternative(lists: Lists, previous: Match, current: Match, next: Match) -> Match? {
   proved require precedes(previous, current) and precedes(current, next)
-  proved require next.before <= @before.size and next.after <= @after.size
+  proved require next.before <= lists.before.size and next.after <= lists.after.size
   claim if result is some(other) { precedes(previous, other) and precedes(other, next) }
-  claim if result is some(other) { @likeness(other) == @likeness(current) }
+  claim if result is some(other) { lists.likeness(other) == lists.likeness(current) }
 
-  in_before = nearest_equals(@before, previous.before, current.before, next.before)
-  in_after = nearest_equals(@after, previous.after, current.after, next.after)
+  in_before = nearest_equals(lists.before, previous.before, current.before, next.before)
+  in_after = nearest_equals(lists.after, previous.after, current.after, next.after)
   choices = in_before.map(before => Match { ..current, before })
     + in_after.map(after => Match { ..current, after })
   most = edits_around(previous, current, next)

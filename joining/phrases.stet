@@ -3,28 +3,28 @@
 // A diff of single tokens finds common words all through a passage that was cut, and after a long
 // one it may never find its place again. A phrase seldom matches by chance.
 
-import ./matches { Match, Position, by_diff, distance }
+import ./matches { Lists, Match, Position, by_diff, distance }
 
 const phrase_sizes: List<Size> = [8, 3, 1]
 
 // The diff library is exact for up to this many changes.
 const most_exact_changes = 500
 
-// Returns the matches in order, with the lists' edges as the first and the last.
-pub fn by_phrases(before: [Text], after: [Text]) -> List<Match> {
-  var matches: List<Match> = [Match { before: -1, after: -1 }]
-  matches.push(Match { before: before.size, after: after.size })
-  for size in phrase_sizes { matches = with_gaps_filled(matches, before, after, size) }
+// Returns the matches in order.
+pub fn by_phrases(lists: Lists) -> List<Match> {
+  var matches = List<Match>()
+  for size in phrase_sizes { matches = with_gaps_filled(lists, matches, size) }
   matches
 }
 
 // Adds matches for the phrases that both lists have between two matches.
-fn with_gaps_filled(matches: [Match], before: [Text], after: [Text], size: Size) -> List<Match> {
+fn with_gaps_filled(lists: Lists, matches: [Match], size: Size) -> List<Match> {
   var filled = List<Match>()
-  for next in matches {
-    if filled.last() is some(last) and distance(last, next) > size {
-      old_phrases = phrases(before, last.before + 1, next.before, size)
-      new_phrases = phrases(after, last.after + 1, next.after, size)
+  for gap in 0..=matches.size {
+    (last, next) = (lists.match_at(matches, gap - 1), lists.match_at(matches, gap))
+    if distance(last, next) > size {
+      old_phrases = phrases(lists.before, last.before + 1, next.before, size)
+      new_phrases = phrases(lists.after, last.after + 1, next.after, size)
       first = past(last, 1, 1)
       starts = in_common(old_phrases, new_phrases).map(at => past(first, at.before, at.after))
       for at, start in starts {
@@ -34,7 +34,7 @@ fn with_gaps_filled(matches: [Match], before: [Text], after: [Text], size: Size)
       }
     }
 
-    filled.push(next)
+    if gap < matches.size { filled.push(next) }
   }
 
   filled
@@ -58,8 +58,7 @@ fn in_common(before: [Text], after: [Text]) -> List<Match> {
     return longest_chain(likely_matches(before, after))
   }
 
-  matches = by_diff(before, after)
-  matches[1..matches.size - 1]
+  by_diff(before, after)
 }
 
 // Pairs the nth use of a phrase in one list with its nth in the other. It counts from the start,
