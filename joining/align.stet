@@ -1,7 +1,9 @@
 // Finds the edits that turned one list of tokens into another.
 
+import ../matching/kept { matches_of }
+import ../matching/matches { Match }
+import ../matching/rules { are_all_matches }
 import ./entries { Entry, are_in_original_order, comes_from, in_place_of }
-import ./matches { Match, are_all_matches, matches_of }
 
 // From `start` on, `removed` old tokens give way to `added` new ones.
 pub data Change { start: Size, removed: Size, added: Size }

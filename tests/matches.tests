@@ -2,7 +2,7 @@
 // it finds all that there are, against the textbook method.
 import random
 import unicode
-import ../joining/matches { matches_of }
+import ../matching/kept { matches_of }
 
 const vocabulary: List<Text> = ["\"", "'", ".", "a", "A", "é", "É", "cat"]
 

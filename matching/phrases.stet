@@ -3,7 +3,8 @@
 // A diff of single tokens finds common words all through a passage that was cut, and after a long
 // one it may never find its place again. A phrase seldom matches by chance.
 
-import ./matches { Lists, Match, Position, by_diff, distance }
+import ./diffs { by_diff }
+import ./matches { Lists, Match, Position, distance }
 
 const phrase_sizes: List<Size> = [8, 3, 1]
 
