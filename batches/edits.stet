@@ -40,7 +40,8 @@ pub fn is_in_range(change: Edit, size: Int) -> Bool {
 
 // Returns where an edit puts its tokens, or none if it does nothing.
 pub fn destination_of(change: Edit) -> Destination? {
-  proved require is_in_range(change, 1 << 56)
+  // The edit has to fit some list, however long, so that `token + 1` can't overflow.
+  proved require is_in_range(change, Size.largest())
 
   match change {
     :splice(start, end, _) if start < end => Destination { gap: start, turn: :in_place }

@@ -21,7 +21,8 @@ pub fn Part.run(self) -> Run {
 
 // How many tokens a part puts in the new text.
 pub fn Part.size(self) -> Size {
-  proved require is_part_of(self, 1 << 56)
+  // The part has to fit some list, however long, so that its run's length is a Size.
+  proved require is_part_of(self, Size.largest())
 
   if self is :edited(:splice(_, _, tokens)) { tokens.size } else { @run().end - @run().start }
 }

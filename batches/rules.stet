@@ -74,7 +74,8 @@ pub spec fn arrives_at(change: Edit, gap: Int) -> Bool {
 
 // Whether `after` has just the tokens that a batch names, each with the slot that it should have.
 pub spec fn is_outcome(after: [Entry], before: [Entry], edits: [Edit]) -> Bool {
-  before.size < 1 << 56
+  // Every real list meets this bound. A proof's lists have none, and `planned` needs a Size.
+  before.size < Size.largest()
     and bare(after) == planned(edits, before.size).flat_map(part => brought(bare(before), part))
 }
 
