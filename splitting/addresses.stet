@@ -86,42 +86,71 @@ fn host_end(glyphs: Glyphs, start: Size) -> Size {
   end
 }
 
-// Returns the end of a link with no scheme and no www., such as example.com/about. With no path, a
-// host is left to the rules for words, unless it's unmistakable and they would cut it.
+// With no scheme and no www., it's mostly the last label that tells a host from a word with a
+// period in it. How much is asked of that label depends on what else points to an address:
+// - With a path, any label in lowercase will do, since hardly anything else has that form.
+// - Before a period and a comma, it has to be a common domain, since op.cit., has that form too.
+// - Elsewhere the rules for words keep most hosts whole. Only an unmistakable one overrules them.
+
+// Returns the end of a link with no scheme and no www., such as example.com/about.
 fn bare_link_end(glyphs: Glyphs, start: Size) -> Size? {
   end = host_end(glyphs, start)
+  label = try last_label_start(glyphs, start, end)
+  host = glyphs.chars[start..end]
+  is_unmistakable = is_unmistakable_domain(glyphs, label, end) or has_punycode(host)
+  if starts_a_path(glyphs, end) {
+    is_host = is_unmistakable or is_possible_domain(glyphs, label, end) or is_ip_address(host)
+    return if is_host { link_end(glyphs, start) } else { none }
+  }
+
+  would_be_cut =
+    is_unmistakable and word_end(glyphs, start) is some(after_word) and after_word < end
+  if would_be_cut { end } else { none }
+}
+
+// Whether a word before a period and a comma is taken for a host, though it has no path.
+pub fn ends_in_a_domain(glyphs: Glyphs, start: Size, end: Size) -> Bool {
+  label = last_label_start(glyphs, start, end) else return false
+  is_unmistakable_domain(glyphs, label, end) or is_common_domain(glyphs, label, end)
+}
+
+// Returns the position after the last period from `start` to `end`, if there is one.
+fn last_label_start(glyphs: Glyphs, start: Size, end: Size) -> Size? {
+  claim if result is some(label) { start < label <= end <= glyphs.chars.size }
+
   host = glyphs.chars.slice(start, end) else panic("a host is inside the text")
-  last_dot = try host.find_last('.')
-  has_path = match glyphs.at(end) {
+  start + 1 + try host.find_last('.')
+}
+
+fn is_unmistakable_domain(glyphs: Glyphs, start: Size, end: Size) -> Bool {
+  glyphs.is_one_of(start, end, unmistakable_domains)
+}
+
+fn is_common_domain(glyphs: Glyphs, start: Size, end: Size) -> Bool {
+  unicode.is_lower(glyphs.at(start)) and glyphs.is_one_of(start, end, common_domains)
+}
+
+fn is_possible_domain(glyphs: Glyphs, start: Size, end: Size) -> Bool {
+  end - start >= 2 and every at in start..end { unicode.is_lower(glyphs.at(at)) }
+}
+
+fn is_ip_address(host: [Char]) -> Bool {
+  host.count(c => c == '.') == 3 and host.all(c => c == '.' or c.is_digit())
+}
+
+// A port, a query and a fragment count as a path too.
+fn starts_a_path(glyphs: Glyphs, at: Size) -> Bool {
+  match glyphs.at(at) {
     '/' => true
-    ':' => glyphs.at(end + 1).is_digit()
-    '?' | '#' => is_word_char(glyphs.at(end + 1)) or glyphs.spells(end, "#/")
+    ':' => glyphs.at(at + 1).is_digit()
+    '?' | '#' => is_word_char(glyphs.at(at + 1)) or glyphs.spells(at, "#/")
     else => false
   }
-
-  // Only punycode puts -- in a host.
-  if glyphs.is_one_of(start + last_dot + 1, end, unmistakable_domains) or has_double_hyphen(host) {
-    if has_path { return link_end(glyphs, start) }
-    return if word_end(glyphs, start) is some(after_word) and after_word < end { end } else { none }
-  }
-
-  domain = host[last_dot + 1..]
-  is_name = domain.size >= 2 and domain.all(c => unicode.is_lower(c))
-  is_number = host.count(c => c == '.') == 3 and host.all(c => c == '.' or c.is_digit())
-  if has_path and (is_name or is_number) { link_end(glyphs, start) } else { none }
 }
 
-// Whether a word is taken for a host, though it has no path.
-pub fn ends_in_a_domain(glyphs: Glyphs, start: Size, end: Size) -> Bool {
-  word = glyphs.chars.slice(start, end) else panic("a word is inside the text")
-  last_dot = word.find_last('.') else return false
-  domain = start + last_dot + 1
-  glyphs.is_one_of(domain, end, unmistakable_domains)
-    or (unicode.is_lower(glyphs.at(domain)) and glyphs.is_one_of(domain, end, common_domains))
-}
-
-fn has_double_hyphen(chars: [Char]) -> Bool {
-  any at in 1..chars.size { chars[at - 1] == '-' and chars[at] == '-' }
+// Only punycode puts -- in a host.
+fn has_punycode(host: [Char]) -> Bool {
+  any at in 1..host.size { host[at - 1] == '-' and host[at] == '-' }
 }
 
 // A link runs to the first thing that can't be in one, or to a bracket that it didn't open. Marks
