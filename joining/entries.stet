@@ -79,15 +79,12 @@ pub fn in_place_of(replaced: [Entry], tokens: [Text], source: Source) -> List<En
       and new_ranks[at] is some(new_rank)
       and not are_counterparts(old_rank, new_rank, is_same)
     has_no_place = is_new_quote or (are_marks_loose and is_straight_quote(tokens[at]))
+    is_unchanged = is_same and at == old_at and not has_no_place
     Entry {
       token: tokens[at],
       slot: if is_new_quote { none } else { replaced[old_at].slot },
       place: if has_no_place { none } else { replaced[old_at].place },
-      facing: if is_same and at == old_at and not is_new_quote {
-        replaced[old_at].facing
-      } else {
-        none
-      },
+      facing: if is_unchanged { replaced[old_at].facing } else { none },
     }
   })
 }

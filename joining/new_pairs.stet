@@ -46,11 +46,10 @@ fn old_marks_alone(marks: [Located]) -> List<Located> {
 fn paired_off(new_marks: [Located], old_marks: [Located], kinds: [Kind]) -> List<Side>? {
   claim if result is some(sides) { sides.size == new_marks.size }
 
-  if new_marks.size % 2 == 1 { return none }
   are_alone = new_marks.size == 2
   var paired = List<Side>()
   while paired.size < new_marks.size {
-    (first, second) = (new_marks[paired.size], new_marks[paired.size + 1])
+    (first, second) = (new_marks[paired.size], try new_marks.get(paired.size + 1))
     if not is_pair(first, second, old_marks, kinds, are_alone) { return none }
 
     interrupts = opener_before(old_marks, first.mark.at, second.paragraphs.first) is not none

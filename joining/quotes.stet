@@ -61,6 +61,9 @@ fn own_side(draft: Draft, at: Size) -> Side? {
 }
 
 fn side_by_shape(token: Str) -> Side? {
+  claim if is_opening_quote(token) { result == :right }
+  claim if is_closing_quote(token) { result == :left }
+
   match unicode.category(first_char(token)) {
     :initial_punctuation => :right
     :final_punctuation => :left

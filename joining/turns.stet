@@ -16,9 +16,12 @@ pub fn turns_in_text(marks: [Mark], kinds: [Kind]) -> List<Side> {
 pub fn turns_in_paragraphs(marks: [Located]) -> List<Side> {
   claim result.size == marks.size
 
-  marks
-    .chunks_by(located => located.paragraphs)
-    .flat_map(paragraph => { in_turns(paragraph.map(located => located.mark)) })
+  var sides = List<Side>()
+  while sides.size < marks.size {
+    sides.append(in_turns(first_paragraph(marks[sides.size..]).map(located => located.mark)))
+  }
+
+  sides
 }
 
 // Returns the side of each new mark whose paragraph has several, as they take turns there. The
@@ -27,14 +30,25 @@ pub fn turns_of_several_new(marks: [Located]) -> List<Side?> {
   claim result.size == marks.size
 
   placed = each_in_one_paragraph(marks)
-  sides = turns_in_paragraphs(placed)
-  has_several_new = placed.chunks_by(located => located.paragraphs).flat_map(paragraph => {
-    List.filled(paragraph.size, paragraph.count(located => located.mark.is_new) > 1)
-  })
+  turns = turns_in_paragraphs(placed)
+  var sides = List<Side?>()
+  while sides.size < placed.size {
+    paragraph = first_paragraph(placed[sides.size..])
+    has_several = paragraph.count(located => located.mark.is_new) > 1
+    for located in paragraph {
+      sides.push(if has_several and located.mark.is_new { turns[sides.size] } else { none })
+    }
+  }
 
-  List.filled_by(marks.size, index => {
-    if marks[index].mark.is_new and has_several_new[index] { sides[index] } else { none }
-  })
+  sides
+}
+
+// Returns the marks that share the first one's paragraph.
+fn first_paragraph(marks: [Located]) -> [Located] {
+  require not marks.is_empty()
+  claim 0 < result.size <= marks.size
+
+  marks[..marks.find_where(located => located.paragraphs != marks[0].paragraphs) else marks.size]
 }
 
 // Puts a mark at a break in the paragraph that it faces in the whole text, where '99 opens nothing.
