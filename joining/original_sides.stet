@@ -5,7 +5,11 @@ import ../text/spaced { Piece }
 import ./draft { Draft }
 import ./habits { Habit }
 import ./line_breaks { has_blank_line }
-import ./marks { Side }
+import ./marks { Side, kind_of }
+import ./quote_rules {
+  are_quotes, closed_on_what_it_touched, follows_a_dash_or_sign, opened_on_what_it_touched,
+  precedes_a_dash_or_sign,
+}
 
 // Returns the side that the mark at `at` gets from the original's mark in its slot. A replacement
 // needs stronger evidence than an unedited mark does, and none is enough against a telling shape.
@@ -34,6 +38,8 @@ fn leaning_side(habit: Habit) -> Side? {
 // does in (« oui »), whose marks touch what's outside them.
 fn touched_side(draft: Draft, slot: Size) -> Side? {
   require slot < draft.original.size
+  claim (result == :left) == closed_on_what_it_touched(draft.original, slot)
+  claim (result == :right) == opened_on_what_it_touched(draft.original, slot)
 
   side = try draft.habits[slot].tight_side
   is_shown =
@@ -50,8 +56,19 @@ fn backs_on_a_blank_line(original: [Piece], slot: Size, side: Side) -> Bool {
 // These stand at the inner edge of a quotation, as in „Warte …“, and seldom against its outside.
 fn faces_a_dash_or_sign(draft: Draft, slot: Size, side: Side) -> Bool {
   require slot < draft.original.size
+  claim result == match side {
+    :left => follows_a_dash_or_sign(draft.original, slot)
+    :right => precedes_a_dash_or_sign(draft.original, slot)
+  }
 
   at = past_nested_marks(draft.habits, slot, side) else return false
+  prove if side == :left {
+    are_quotes(draft.original, at + 1, slot)
+  } else {
+    are_quotes(draft.original, slot + 1, at)
+  }
+
+  prove kind_of(draft.original[at].token) == draft.habits[at].kind
   match draft.habits[at].kind {
     :trailing | :currency => true
     :dash => not is_slash(draft.original[at].token)

@@ -9,15 +9,13 @@
 // 6. It goes by its neighbors in the whole text, or takes its turn there.
 
 import unicode
-import ../text/spaced { Piece }
 import ./draft { Draft }
-import ./entries { Entry }
-import ./habits { Habit }
 import ./marks { Cling, Kind, Side, first_char, is_closing_quote, is_opening_quote }
 import ./new_pairs { whole_pairs }
 import ./original_sides { side_from_original }
 import ./paragraphs { ParagraphRange, paragraph_ranges }
 import ./quote_marks { Family, Mark, family_of, marks_of }
+import ./quote_rules { follow_shapes, shape_cling }
 import ./turns { turns_in_text, turns_of_several_new }
 
 // Gives the quotation marks their clings. The other tokens have theirs already.
@@ -89,33 +87,3 @@ fn paired_sides(marks: [Mark], kinds: [Kind], ranges: [ParagraphRange]) -> List<
 }
 
 fn has_several_new(marks: [Mark]) -> Bool { marks.count(mark => mark.is_new) > 1 }
-
-// Whether each mark faces as it did when it was moved, or else as its shape says.
-pub spec fn follow_shapes(clings: [Cling?], draft: Draft) -> Bool {
-  clings.size == draft.entries.size and every at, entry in draft.entries {
-    if draft.kinds[at] == :quote and (entry.facing else shape_cling(draft, entry)) is some(cling) {
-      clings[at] == cling
-    }
-  }
-}
-
-// The side that a curly mark's shape gives it, unless it may follow the original's mark
-// there, and that may have faced the other way.
-spec fn shape_cling(draft: Draft, entry: Entry) -> Cling? {
-  Draft { original, habits, .. } = draft
-  habit = if has_a_new_shape(original, entry) { none } else { habits.get(entry.slot else -1) }
-  is_unedited = original.get(entry.slot else -1)?.token == entry.token
-  faced_left = habit is some(Habit { kind: :quote, leans_left: true, leans_right: false, .. })
-    or (is_unedited and habit?.tight_side == :left)
-  faced_right = habit is some(Habit { kind: :quote, leans_left: false, leans_right: true, .. })
-    or (is_unedited and habit?.tight_side == :right)
-  if is_opening_quote(entry.token) and not faced_left { return :right }
-  if is_closing_quote(entry.token) and not faced_right { :left } else { none }
-}
-
-// Whether an edit put in a mark whose shape says which way it faces. That of ’ doesn't, since it's
-// also the apostrophe in ’cause.
-spec fn has_a_new_shape(original: [Piece], entry: Entry) -> Bool {
-  entry.token is "“" | "‘" | "«" | "‹" | "”" | "»" | "›"
-    and original.get(entry.slot else -1)?.token != entry.token
-}
