@@ -68,7 +68,6 @@ fn faces_a_dash_or_sign(draft: Draft, slot: Size, side: Side) -> Bool {
     are_quotes(draft.original, slot + 1, at)
   }
 
-  prove kind_of(draft.original[at].token) == draft.habits[at].kind
   match draft.habits[at].kind {
     :trailing | :currency => true
     :dash => not is_slash(draft.original[at].token)

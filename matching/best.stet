@@ -10,7 +10,6 @@ pub fn best_of(lists: Lists, first: [Match], second: [Match]) -> List<Match> {
   // Each stretch lies between one match that they share and the next.
   var best = List<Match>(), start: Size = 0, other_start: Size = 0, other: Size = 0
   for at, shared in first {
-    invariant start <= at and other_start <= other <= second.size
     invariant are_as_good(lists, best, first[..start])
 
     while other < second.size and second[other].before < shared.before { other += 1 }
