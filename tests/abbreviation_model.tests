@@ -38,7 +38,7 @@ fn is_prefix(token: Str, size: Int) -> Bool {
 
 fn is_in_number(byte: u8) -> Bool { byte is '0'..='9' | '.' | ',' }
 
-fn modeled(text: Str, abbreviations: [Text]) -> List<Span> {
+fn modeled_spans(text: Str, abbreviations: [Text]) -> List<Span> {
   var spans = spans_of(wordsplit.split(text)), found = List<Span>()
   for token in spans {
     for start in token.start..token.end {
@@ -81,7 +81,7 @@ test "a list joins up just the tokens that the model does" (seed: u64) {
     }
 
     text = pieces.join("")
-    joined_up = modeled(text, list).map(span => copy text[span.start..span.end]).join(" ")
+    joined_up = modeled_spans(text, list).map(span => copy text[span.start..span.end]).join(" ")
     expect wordsplit.split(text, list).tokens() == joined_up.words().map(word => copy word)
   }
 }

@@ -1,21 +1,20 @@
 // Checks that a whole list gives the same text as making its edits by position.
 import wordsplit
+import ./helpers/drawing { pick }
 
 // There are few of these, so that an edited token often has its like nearby.
 const vocabulary: List<Text> = ["\"", "\"", "'", "“", ".", "(", "*", "a", "A"]
 const spaces: List<Text> = ["", " ", "  ", "\n", "\n\n"]
 
-type Edit = insert(u8, u8) | remove(u8) | replace(u8, u8)
+type SingleEdit = insert(u8, u8) | remove(u8) | replace(u8, u8)
 data Splice { start: Int, end: Int, tokens: List<Text> }
-
-fn pick(choices: [Text], number: u8) -> Text { choices[Int(number) % choices.size] }
 
 fn text_of(numbers: [u8]) -> Text {
   numbers.map(number => pick(vocabulary, number) + pick(spaces, number)).join("")
 }
 
 // Places an edit among `tokens`. Where it adds or drops one of equal neighbors, that's the last.
-fn splice_for(change: Edit, tokens: [Text]) -> Splice {
+fn splice_for(change: SingleEdit, tokens: [Text]) -> Splice {
   match change {
     :insert(position, what) => {
       token = pick(vocabulary, what)
@@ -36,7 +35,10 @@ fn splice_for(change: Edit, tokens: [Text]) -> Splice {
   }
 }
 
-test "each single edit gives the same text either way" (numbers: List<u8>, changes: List<Edit>) {
+test "each single edit gives the same text either way" (
+  numbers: List<u8>,
+  changes: List<SingleEdit>,
+) {
   var by_position = wordsplit.split(text_of(numbers)), by_list = wordsplit.split(text_of(numbers))
   for change in changes {
     splice = splice_for(change, by_position.tokens())
@@ -46,7 +48,9 @@ test "each single edit gives the same text either way" (numbers: List<u8>, chang
   }
 }
 
-test "an edit in each passage gives the same text either way" (passages: List<(List<u8>, Edit)>) {
+test "an edit in each passage gives the same text either way" (
+  passages: List<(List<u8>, SingleEdit)>,
+) {
   var text = "", size = 0, splices = List<Splice>()
   for index, (numbers, change) in passages {
     splice = splice_for(change, wordsplit.split(text_of(numbers)).tokens())

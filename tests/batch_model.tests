@@ -1,79 +1,14 @@
 // Checks generated batches from the outside, against the rules put as plainly as they can be.
-import wordsplit { BatchError, Edit, Prose }
-import ./model { gaps_of, new_tokens, pick, prose_of }
-
-pub type Drawn = splice(u8, u8, List<u8>) | move(u8, u8, u8, Bool)
-
-// An edit in the terms of the rules. It puts something at `gap`, unless it does nothing. Of those
-// at one gap, a lower `rank` comes first.
-pub data Modeled { change: Edit, start: Int, end: Int, gap: Int?, rank: Int }
-
-fn modeled(drawn: Drawn, size: Int) -> Modeled {
-  match drawn {
-    :splice(position, count, what) => {
-      (start, end) = run_among(size, position, count)
-      tokens = what.first_items(3).map(number => pick(new_tokens, number))
-      gap: Int? = if start == end and tokens.is_empty() { none } else { start }
-      rank = if start == end { 1 } else { 2 }
-      Modeled { change: :splice(start, end, tokens), start, end, gap, rank }
-    }
-    _ if size == 0 => modeled(:splice(0, 0, []), size)
-    :move(position, count, target, is_after) => {
-      (start, end) = run_among(size, position, count)
-      token = Int(target) % size
-      change: Edit = if is_after {
-        :move_after(start, end, token)
-      } else {
-        :move_before(start, end, token)
-      }
-
-      gap: Int? = if start == end { none } else { token + Int(is_after) }
-      Modeled { change, start, end, gap, rank: if is_after { 0 } else { 1 } }
-    }
-  }
+import wordsplit { BatchError }
+import ./helpers/drawing { prose_of }
+import ./helpers/drawn_batches {
+  DrawnEdit, ModeledEdit, batch_of, clashes, edited_prose, edits_of, modeled_edit,
 }
+import ./helpers/tracing { Traced, gaps_of }
 
-pub fn run_among(size: Int, position: u8, count: u8) -> (Int, Int) {
-  start = Int(position) % (size + 1)
-  (start, min(start + Int(count) % 5, size))
-}
-
-fn lands_inside(a: Modeled, b: Modeled) -> Bool { a.gap is some(gap) and b.start < gap < b.end }
-
-fn clashes(next: Modeled, earlier: [Modeled]) -> Bool {
-  lands_inside(next, next) or earlier.any(other => {
-    max(next.start, other.start) < min(next.end, other.end)
-      or lands_inside(next, other)
-      or lands_inside(other, next)
-  })
-}
-
-// Leaves out each edit that would get the batch refused.
-pub fn batch_of(draws: [Drawn], size: Int) -> List<Modeled> {
-  var batch = List<Modeled>()
-  for drawn in draws {
-    next = modeled(drawn, size)
-    if not clashes(next, batch) { batch.push(next) }
-  }
-
-  batch
-}
-
-pub fn edits_of(batch: [Modeled]) -> List<Edit> { batch.map(step => step.change) }
-
-// Returns a text that has been through some batches already.
-pub fn edited_prose(numbers: [u8], history: [List<Drawn>]) -> Prose {
+test "a batch is refused at its first clash" (numbers: List<u8>, draws: List<DrawnEdit>) {
   var prose = wordsplit.split(prose_of(numbers))
-  for draws in history.first_items(3) {
-    prose.apply(edits_of(batch_of(draws.first_items(3), prose.size())))
-  }
-
-  prose
-}
-
-test "a batch is refused at its first clash" (numbers: List<u8>, draws: List<Drawn>) {
-  var prose = wordsplit.split(prose_of(numbers))
-  batch = draws.map(drawn => modeled(drawn, prose.size()))
+  batch = draws.map(drawn => modeled_edit(drawn, prose.size()))
   refusal: BatchError? = {
     prose.apply(edits_of(batch))
     none
@@ -88,8 +23,8 @@ test "a batch is refused at its first clash" (numbers: List<u8>, draws: List<Dra
 
 test "splices give the same text as when made singly, from the end" (
   numbers: List<u8>,
-  history: List<List<Drawn>>,
-  draws: List<Drawn>,
+  history: List<List<DrawnEdit>>,
+  draws: List<DrawnEdit>,
 ) {
   var at_once = edited_prose(numbers, history), singly = copy at_once
   batch = batch_of(draws.filter(drawn => drawn is :splice(_, _, _)), at_once.size())
@@ -103,10 +38,7 @@ test "splices give the same text as when made singly, from the end" (
   expect at_once.join() == singly.join()
 }
 
-// `origin` is the token's position in the original text, until it's edited.
-data Traced { token: Text, origin: Int? }
-
-fn reordered(tokens: [Traced], batch: [Modeled]) -> List<Traced> {
+fn reordered(tokens: [Traced], batch: [ModeledEdit]) -> List<Traced> {
   var reordered = List<Traced>()
   for gap in 0..=tokens.size {
     for step in batch.filter(step => step.gap == gap).sorted_by(step => step.rank) {
@@ -126,7 +58,7 @@ fn reordered(tokens: [Traced], batch: [Modeled]) -> List<Traced> {
 
 test "batches do what they name, and unedited neighbors keep their spacing" (
   numbers: List<u8>,
-  batches: List<List<Drawn>>,
+  batches: List<List<DrawnEdit>>,
 ) {
   var prose = wordsplit.split(prose_of(numbers))
   (original, original_spaces) = (prose.tokens(), prose.spaces())

@@ -1,5 +1,5 @@
 import wordsplit { BatchError, Edit, Reason }
-import ./edits { applied }
+import ./helpers/one_edit { applied }
 
 test "positions count in the tokens as they stood, whatever the batch's order" {
   var edits: List<Edit> = [:splice(2, 6, []), :splice(7, 8, ["fox"])]

@@ -1,6 +1,6 @@
 import wordsplit
-import ./edits { spliced }
-import ./model { new_tokens, pick, prose_of }
+import ./helpers/drawing { new_tokens, pick, prose_of }
+import ./helpers/one_edit { spliced }
 
 test "a token such as [...] stays apart from the next word" {
   mark = each("[...]", "[…]", "(?)", "(!)")

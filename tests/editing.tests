@@ -1,6 +1,6 @@
 import unicode
 import wordsplit
-import ./edits { inserted, removed, replaced, spliced }
+import ./helpers/one_edit { inserted, removed, replaced, spliced }
 
 test "a word gets a space on each side" {
   expect inserted("Don't stop.", 2, "ever") == "Don't ever stop."

@@ -1,5 +1,5 @@
 import wordsplit
-import ./edits { inserted, removed, replaced, spliced }
+import ./helpers/one_edit { inserted, removed, replaced, spliced }
 
 test "a replaced word stays on its line" {
   gap = each("\n", "\r\n", "\r", " \n\n  ", "\u{2029}")

@@ -9,7 +9,7 @@ const vocabulary: List<Text> = ["\"", "'", ".", "a", "A", "é", "É", "cat"]
 // Two of these never differ in more than the 500 tokens up to which the library is exact.
 type Numbers = List<u8> where it.size <= 250
 
-fn tokens_of(numbers: [u8]) -> List<Text> {
+fn drawn_tokens(numbers: [u8]) -> List<Text> {
   numbers.map(number => vocabulary[Int(number) % vocabulary.size])
 }
 
@@ -36,12 +36,12 @@ fn expect_most_are_kept(before: [Text], after: [Text]) {
 }
 
 test "as many tokens are kept as can be" (before: Numbers, after: Numbers) {
-  expect_most_are_kept(tokens_of(before), tokens_of(after))
+  expect_most_are_kept(drawn_tokens(before), drawn_tokens(after))
 }
 
 test "as many tokens are kept as can be, in the longest such lists" (seed: u64) {
   var rng = random.new(seed)
   before = List.filled_by(250, _ => u8(rng.below(256)))
   after = List.filled_by(250, _ => u8(rng.below(256)))
-  expect_most_are_kept(tokens_of(before), tokens_of(after))
+  expect_most_are_kept(drawn_tokens(before), drawn_tokens(after))
 }

@@ -1,48 +1,16 @@
 // Checks the rules on generated prose and edits, from the outside, against a plain list.
-import unicode
 import wordsplit
-
-// Texts are built from these, run together, so that the rules for splitting collide.
-const fragments = list_of(" | | |  |\n|\n\n|\t|\u{a0}|cats|Dr|I|é|3|50|n't|'s|http://|www.")
-  + list_of(".|,|!|:|(|)|[|\"|'|“|’|-|—|/|*|$|%|@|#|\u{301}|\u{200d}|😀")
-
-const words: List<Text> = ["cats", "Dr.", "é", "3.5"]
-const opening: List<Text> = ["(", "[", "¿"]
-const closing: List<Text> = [")", ".", ",", "!", "n't", "'s"]
-const others: List<Text> = ["\"", "'", "“", "’", "—", "*", "$", "..."]
-pub const new_tokens = words + opening + closing + others
+import ./helpers/drawing { closing, new_tokens, opening, pick, prose_of, words }
+import ./helpers/tracing { Traced, gaps_of }
 
 type Step = insert(u8, u8) | remove(u8) | replace(u8, u8) | splice(u8, u8, List<u8>)
 
-// `origin` is the token's position in the original text, until it's edited.
-data Modeled { token: Text, origin: Int? }
-
-fn list_of(items: Str) -> List<Text> { items.split('|').map(item => copy item) }
-pub fn pick(choices: [Text], number: u8) -> Text { choices[Int(number) % choices.size] }
-pub fn prose_of(numbers: [u8]) -> Text { numbers.map(number => pick(fragments, number)).join("") }
-
-// Returns the whitespace before each token and after the last, and expects nothing else in `text`.
-pub fn gaps_of(text: Str, tokens: [Text]) -> List<Text> {
-  var gaps = List<Text>(), rest = text
-  for token in tokens {
-    expect not token.is_empty() and not token.chars.any(c => c.is_space())
-    (gap, after) = unicode.split_prefix_where(rest, c => c.is_space())
-    expect after.starts_with(token)
-    gaps.push(gap)
-    rest = after[token.size..]
-  }
-
-  expect unicode.trim(rest).is_empty()
-  gaps.push(rest)
-  gaps
-}
-
-fn take_step(edit prose: wordsplit.Prose, edit model: List<Modeled>, step: Step) {
+fn take_step(edit prose: wordsplit.Prose, edit model: List<Traced>, step: Step) {
   match step {
     :insert(position, what) => {
       at = Int(position) % (model.size + 1)
       prose.insert(at, pick(new_tokens, what))
-      model.insert(at, Modeled { token: pick(new_tokens, what), origin: none })
+      model.insert(at, Traced { token: pick(new_tokens, what), origin: none })
     }
     :remove(position) => if not model.is_empty() {
       at = Int(position) % model.size
@@ -52,29 +20,29 @@ fn take_step(edit prose: wordsplit.Prose, edit model: List<Modeled>, step: Step)
     :replace(position, what) => if not model.is_empty() {
       at = Int(position) % model.size
       prose.replace(at, pick(new_tokens, what))
-      model[at] = Modeled { token: pick(new_tokens, what), origin: none }
+      model[at] = Traced { token: pick(new_tokens, what), origin: none }
     }
     :splice(position, count, what) => {
       start = Int(position) % (model.size + 1)
       end = min(start + Int(count) % 4, model.size)
       tokens = what.first_items(4).map(number => pick(new_tokens, number))
       prose.splice(start, end, tokens)
-      model.replace_range(start, end, tokens.map(token => Modeled { token, origin: none }))
+      model.replace_range(start, end, tokens.map(token => Traced { token, origin: none }))
     }
   }
 }
 
 test "edits follow the rules" (numbers: List<u8>, steps: List<Step>) {
   text = prose_of(numbers)
-  var prose = wordsplit.split(text), model = List<Modeled>()
+  var prose = wordsplit.split(text), model = List<Traced>()
   expect prose.join() == text
   original_tokens = prose.tokens()
   original_gaps = gaps_of(text, original_tokens)
-  for origin, token in original_tokens { model.push(Modeled { token, origin }) }
+  for origin, token in original_tokens { model.push(Traced { token, origin }) }
 
   for step in steps {
     take_step(edit prose, edit model, step)
-    expect prose.tokens() == model.map(modeled => modeled.token)
+    expect prose.tokens() == model.map(traced => traced.token)
     joined = prose.join()
     gaps = gaps_of(joined, prose.tokens())
     expect prose.spaces() == gaps

@@ -1,15 +1,15 @@
 // Checks the spacing of generated moves, from the outside.
 import wordsplit { Edit, Prose }
-import ./batch_model { Drawn, batch_of, edited_prose, edits_of, run_among }
-import ./model { pick, prose_of }
+import ./helpers/drawing { pick, prose_of }
+import ./helpers/drawn_batches { DrawnEdit, batch_of, edited_prose, edits_of, run_among }
 
 // A passage that isn't empty, and a gap outside it. `landing` is where the passage starts
 // afterward.
 data Trip { change: Edit, start: Int, end: Int, gap: Int, is_after: Bool, landing: Int }
 
-data Draw { position: u8, count: u8, target: u8, is_after: Bool }
+data DrawnMove { position: u8, count: u8, target: u8, is_after: Bool }
 
-fn trip_among(size: Int, draw: Draw) -> Trip? {
+fn trip_among(size: Int, draw: DrawnMove) -> Trip? {
   (start, end) = run_among(size, draw.position, draw.count)
   if start == end { return none }
   token = Int(draw.target) % size
@@ -25,7 +25,7 @@ fn trip_among(size: Int, draw: Draw) -> Trip? {
   Trip { change, start, end, gap, is_after: draw.is_after, landing }
 }
 
-test "moving a passage back restores the text" (numbers: List<u8>, draw: Draw) {
+test "moving a passage back restores the text" (numbers: List<u8>, draw: DrawnMove) {
   var prose = wordsplit.split(prose_of(numbers))
   Trip { change, start, end, landing, .. } = trip_among(prose.size(), draw) else return
   prose.apply([change])
@@ -39,8 +39,8 @@ test "moving a passage back restores the text" (numbers: List<u8>, draw: Draw) {
 
 test "a passage keeps its inner spacing, however it was edited" (
   numbers: List<u8>,
-  history: List<List<Drawn>>,
-  draw: Draw,
+  history: List<List<DrawnEdit>>,
+  draw: DrawnMove,
 ) {
   var prose = edited_prose(numbers, history)
   Trip { change, start, end, landing, .. } = trip_among(prose.size(), draw) else return
@@ -58,7 +58,7 @@ test "a passage keeps its inner spacing, however it was edited" (
   }
 }
 
-test "a move leaves its gap as a removal would" (numbers: List<u8>, draw: Draw) {
+test "a move leaves its gap as a removal would" (numbers: List<u8>, draw: DrawnMove) {
   // The quotations keep a mark that's left behind from pairing with one that's moved to the start.
   opening = "\"a\" 'b'\nline "
   offset = wordsplit.split(opening).size()
@@ -72,7 +72,7 @@ test "a move leaves its gap as a removal would" (numbers: List<u8>, draw: Draw) 
 const spaces: List<Text> = [" ", " ", "  ", "\n", "\n", "\r\n", "\n  ", "\n\n", "\n\n\n"]
 
 // Numbered words, with whitespace around each.
-fn words_of(numbers: [u8]) -> Text {
+fn numbered_words(numbers: [u8]) -> Text {
   "\n" + List.filled_by(numbers.size, at => "w{at}" + pick(spaces, numbers[at])).join("")
 }
 
@@ -99,8 +99,11 @@ fn spaces_after(before: [Text], trip: Trip) -> List<Text> {
   [before[0]] + after[1..size] + [before[size]]
 }
 
-test "each of a series of moves is spaced by the rules" (numbers: List<u8>, draws: List<Draw>) {
-  var prose = wordsplit.split(words_of(numbers))
+test "each of a series of moves is spaced by the rules" (
+  numbers: List<u8>,
+  draws: List<DrawnMove>,
+) {
+  var prose = wordsplit.split(numbered_words(numbers))
   original = prose.spaces()
   for draw in draws {
     trip = trip_among(prose.size(), draw) else continue
@@ -121,10 +124,10 @@ test "each of a series of moves is spaced by the rules" (numbers: List<u8>, draw
 
 test "edits after moves break lines as they would in the same text, freshly split" (
   numbers: List<u8>,
-  moves: List<Drawn>,
+  moves: List<DrawnEdit>,
   splices: List<(u8, u8, u8)>,
 ) {
-  var moved = wordsplit.split(words_of(numbers))
+  var moved = wordsplit.split(numbered_words(numbers))
   moved.apply(edits_of(batch_of(moves.filter(drawn => drawn is :move(_, _, _, _)), moved.size())))
   var fresh = wordsplit.split(moved.join())
   for (position, count, added) in splices {

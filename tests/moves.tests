@@ -1,5 +1,5 @@
 import wordsplit { Edit }
-import ./edits { applied }
+import ./helpers/one_edit { applied }
 
 test "an empty move does nothing, even inside another edit" {
   expect applied("a  b\nc", [:move_before(1, 1, 0), :move_after(3, 3, 0)]) == "a  b\nc"

@@ -1,7 +1,7 @@
 // Checks which way new straight quotation marks face, when there are odd marks around them.
 import wordsplit { Edit }
-import ./edits { applied, spliced }
-import ./model { pick, prose_of }
+import ./helpers/drawing { pick, prose_of }
+import ./helpers/one_edit { applied, spliced }
 
 fn afresh(text: Str) -> Text { wordsplit.join(wordsplit.split(text).tokens()) }
 

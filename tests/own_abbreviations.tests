@@ -1,6 +1,7 @@
 import wordsplit
 
-fn cut(text: Str, abbreviations: [Text]) -> Text {
+// The tokens of `text` with a list of abbreviations, and a | between each two.
+fn tokens_with(text: Str, abbreviations: [Text]) -> Text {
   prose = wordsplit.split(text, abbreviations)
   expect prose.join() == text
   prose.tokens().join("|")
@@ -8,10 +9,10 @@ fn cut(text: Str, abbreviations: [Text]) -> Text {
 
 test "my abbreviations keep their periods, for that split alone" {
   text = "Ship to Apt. 4, Fresno, Calif. by noon."
-  expect cut(text, ["Apt.", "Calif."]) == "Ship|to|Apt.|4|,|Fresno|,|Calif.|by|noon|."
+  expect tokens_with(text, ["Apt.", "Calif."]) == "Ship|to|Apt.|4|,|Fresno|,|Calif.|by|noon|."
 
   usual = "Ship|to|Apt|.|4|,|Fresno|,|Calif|.|by|noon|."
-  expect cut(text, []) == usual
+  expect tokens_with(text, []) == usual
   expect wordsplit.split(text).tokens().join("|") == usual
 }
 
@@ -21,71 +22,72 @@ test "split can still be passed as a function of the text alone" {
 }
 
 test "an abbreviation has to match exactly, from a token's start to a token's end" {
-  expect cut("min. Min. admin. min... min.... min.5", ["min."])
+  expect tokens_with("min. Min. admin. min... min.... min.5", ["min."])
     == "min.|Min|.|admin|.|min|...|min|....|min.5"
-  expect cut("int'l. int’l. éd. e\u{301}d. éd.\u{301}", ["int'l.", "éd."])
+  expect tokens_with("int'l. int’l. éd. e\u{301}d. éd.\u{301}", ["int'l.", "éd."])
     == "int'l.|int’l|.|éd.|e\u{301}d|.|éd|.\u{301}"
 }
 
 test "a number may come first" {
-  expect cut("Bake 20 min. or 5min. more. Ask Min. Ask the admin. One min... Go", ["min."])
+  expect tokens_with("Bake 20 min. or 5min. more. Ask Min. Ask the admin. One min... Go", ["min."])
     == "Bake|20|min.|or|5min.|more|.|Ask|Min|.|Ask|the|admin|.|One|min|...|Go"
-  expect cut("1. 21. A5min. 5°C.", ["1.", "min.", "°C."]) == "1.|21|.|A5min|.|5|°C."
+  expect tokens_with("1. 21. A5min. 5°C.", ["1.", "min.", "°C."]) == "1.|21|.|A5min|.|5|°C."
 }
 
 test "so may a hyphenated prefix" {
-  expect cut("Dr. Lee (ex-Calif.) likes Calif.'s coast and left Calif.", ["Calif."])
+  expect tokens_with("Dr. Lee (ex-Calif.) likes Calif.'s coast and left Calif.", ["Calif."])
     == "Dr.|Lee|(|ex-Calif.|)|likes|Calif.|'s|coast|and|left|Calif."
-  expect cut("an ex-Lt-Cdr. and ex-Dipl.-Ing.", ["Lt-Cdr.", "Dipl.-Ing."])
+  expect tokens_with("an ex-Lt-Cdr. and ex-Dipl.-Ing.", ["Lt-Cdr.", "Dipl.-Ing."])
     == "an|ex-Lt-Cdr.|and|ex-Dipl.-Ing."
 }
 
 test "just the same prefixes count as for a built-in one" {
   number = each("", "5", "2.5", "1/2", "1,000", "2–3", "5:30", "-5", ".5", "+5", "½", "x5", "5x")
   prefix = each("", "sub-", "a-b\u{2010}", "e\u{301}\u{2011}", "so--", "a_") + number
-  expect cut("{prefix}yd. on", ["yd."]) == cut("{prefix}ft. on", []).replace("ft", "yd")
+  expect tokens_with("{prefix}yd. on", ["yd."])
+    == tokens_with("{prefix}ft. on", []).replace("ft", "yd")
 }
 
 test "a prefix doesn't count toward starting first" {
-  expect cut("ex-a/b/c", ["a/b/c", "ex-a/b"]) == "ex-a/b|/|c"
+  expect tokens_with("ex-a/b/c", ["a/b/c", "ex-a/b"]) == "ex-a/b|/|c"
 }
 
 test "a prefix ends neither inside a dash, nor between a hyphen and its accent" {
-  expect cut("so--x a-\u{301}b.", ["-x", "\u{301}b."]) == "so|--|x|a-\u{301}b|."
+  expect tokens_with("so--x a-\u{301}b.", ["-x", "\u{301}b."]) == "so|--|x|a-\u{301}b|."
 }
 
 test "no part of an address is a prefix" {
   address = each("example.com/ex-Calif", "https://a.org/5Calif", "ann@ex-Calif", "#ex-Calif")
-  expect cut("See {address}.", ["Calif."]) == "See|{address}|."
+  expect tokens_with("See {address}.", ["Calif."]) == "See|{address}|."
 }
 
 test "the longer wins, whatever the list's order and repeats" {
   var list: List<Text> = ["Dipl."]
   list.insert(each(0..2), "Ing.")
   list.insert(each(0..3), "Dipl.-Ing.")
-  expect cut("Dipl.-Ing. Ott met Ing. Roth.", each(list, list + list))
+  expect tokens_with("Dipl.-Ing. Ott met Ing. Roth.", each(list, list + list))
     == "Dipl.-Ing.|Ott|met|Ing.|Roth|."
 }
 
 test "the first wins, and it needn't have a period or be English" {
-  expect cut("Send the 2e éd. c/o Ann, not c/o/s or c/on.", ["c/o", "o/s", "éd."])
+  expect tokens_with("Send the 2e éd. c/o Ann, not c/o/s or c/on.", ["c/o", "o/s", "éd."])
     == "Send|the|2e|éd.|c/o|Ann|,|not|c/o|/|s|or|c|/|on|."
 }
 
 test "one that loses, or that ends inside a token, hides no other" {
-  expect cut("a/b/c/d", ["a/b", "b/c/d", "c/d"]) == "a/b|/|c/d"
-  expect cut("Dipl.-Ingenieur", ["Dipl.-Ing", "Dipl."]) == "Dipl.|-|Ingenieur"
+  expect tokens_with("a/b/c/d", ["a/b", "b/c/d", "c/d"]) == "a/b|/|c/d"
+  expect tokens_with("Dipl.-Ingenieur", ["Dipl.-Ing", "Dipl."]) == "Dipl.|-|Ingenieur"
 }
 
 test "my list cuts no decimal, address or built-in abbreviation" {
-  expect cut("3.14 U.S.A. etc. example.com/c/o/s", ["3.", "U.S.", "etc", "c/o"])
+  expect tokens_with("3.14 U.S.A. etc. example.com/c/o/s", ["3.", "U.S.", "etc", "c/o"])
     == "3.14|U.S.A.|etc.|example.com/c/o/s"
 }
 
 // That no token is empty or contains whitespace is a rule that must always hold.
 test "one with a space in it is cut only there" {
-  expect cut("8 fl. dr. or fl.\ndr.", ["fl. dr."]) == "8|fl.|dr.|or|fl|.|dr|."
-  expect cut("an Apt. here", ["", " ", " Apt.", "Apt. "]) == "an|Apt|.|here"
+  expect tokens_with("8 fl. dr. or fl.\ndr.", ["fl. dr."]) == "8|fl.|dr.|or|fl|.|dr|."
+  expect tokens_with("an Apt. here", ["", " ", " Apt.", "Apt. "]) == "an|Apt|.|here"
 }
 
 test "the result is edited and joined like any other" {

@@ -1,5 +1,5 @@
 import wordsplit
-import ./edits { inserted, removed, replaced, spliced }
+import ./helpers/one_edit { inserted, removed, replaced, spliced }
 
 // Puts a mark before the token at `start`, and another before the one at `end`.
 fn quoted(text: Str, start: Int, end: Int, opening: Str, closing: Str) -> Text {

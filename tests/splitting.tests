@@ -1,10 +1,10 @@
 import wordsplit
 
 // The tokens of `text`, with a space between each two.
-fn cut(text: Str) -> Text { wordsplit.split(text).tokens().join(" ") }
+fn spaced_tokens(text: Str) -> Text { wordsplit.split(text).tokens().join(" ") }
 
 test "every kind of whitespace separates tokens" {
-  expect cut(" one\ttwo\r\nthree\u{a0}four\u{2003}five\u{2028}six\n")
+  expect spaced_tokens(" one\ttwo\r\nthree\u{a0}four\u{2003}five\u{2028}six\n")
     == "one two three four five six"
 }
 
@@ -17,14 +17,14 @@ test "a blank text has no tokens, and still comes back" {
 test "any text comes back exactly" (text: Text) { expect wordsplit.split(text).join() == text }
 
 test "punctuation is split off" {
-  expect cut("Stop, please.") == "Stop , please ."
-  expect cut("(\"Why?!\") she asked; [sic]") == "( \" Why ? ! \" ) she asked ; [ sic ]"
-  expect cut("¿Qué? «Oui» a,b and/or") == "¿ Qué ? « Oui » a , b and / or"
-  expect cut("$5 is 10% of €50") == "$ 5 is 10 % of € 50"
+  expect spaced_tokens("Stop, please.") == "Stop , please ."
+  expect spaced_tokens("(\"Why?!\") she asked; [sic]") == "( \" Why ? ! \" ) she asked ; [ sic ]"
+  expect spaced_tokens("¿Qué? «Oui» a,b and/or") == "¿ Qué ? « Oui » a , b and / or"
+  expect spaced_tokens("$5 is 10% of €50") == "$ 5 is 10 % of € 50"
 }
 
 test "a mark that's written by repeating a character is one token" {
-  expect cut("Wait...no--**yes**—ok") == "Wait ... no -- ** yes ** — ok"
+  expect spaced_tokens("Wait...no--**yes**—ok") == "Wait ... no -- ** yes ** — ok"
 }
 
 test "a number stays whole" {
@@ -46,19 +46,19 @@ test "a number stays whole" {
     "٣.٥e+3",
     "٣.١٤",
   )
-  expect cut("Say {number}.") == "Say {number} ."
-  expect cut("({number}), {number}, so") == "( {number} ) , {number} , so"
+  expect spaced_tokens("Say {number}.") == "Say {number} ."
+  expect spaced_tokens("({number}), {number}, so") == "( {number} ) , {number} , so"
 }
 
 test "a number keeps its point and its sign after a mark that can't be closing anything" {
-  expect cut("*.5* '-5' so—.5 .25–.75 1/.5 a,-.5")
+  expect spaced_tokens("*.5* '-5' so—.5 .25–.75 1/.5 a,-.5")
     == "* .5 * ' -5 ' so — .5 .25 – .75 1 / .5 a , -.5"
-  expect cut("*so*.5 dogs'-5") == "* so * . 5 dogs ' - 5"
+  expect spaced_tokens("*so*.5 dogs'-5") == "* so * . 5 dogs ' - 5"
 }
 
 test "a mark beside a number isn't always part of it" {
-  expect cut("In 1999, 5 left. 6 came") == "In 1999 , 5 left . 6 came"
-  expect cut("2+2 (a)-1 so...5 $.50") == "2 + 2 ( a ) - 1 so ... 5 $ .50"
+  expect spaced_tokens("In 1999, 5 left. 6 came") == "In 1999 , 5 left . 6 came"
+  expect spaced_tokens("2+2 (a)-1 so...5 $.50") == "2 + 2 ( a ) - 1 so ... 5 $ .50"
 }
 
 test "a word keeps its inner marks" {
@@ -72,21 +72,21 @@ test "a word keeps its inner marks" {
     "v1.2.3",
     "co\u{ad}op",
   )
-  expect cut("'{word}'!") == "' {word} ' !"
+  expect spaced_tokens("'{word}'!") == "' {word} ' !"
 }
 
 test "a name keeps its leading period inside brackets or quotation marks" {
-  expect cut(`(.NET) a ".txt" file`) == `( .NET ) a " .txt " file`
-  expect cut(`"Stop".Then (go).Now`) == `" Stop " . Then ( go ) . Now`
+  expect spaced_tokens(`(.NET) a ".txt" file`) == `( .NET ) a " .txt " file`
+  expect spaced_tokens(`"Stop".Then (go).Now`) == `" Stop " . Then ( go ) . Now`
 }
 
 test "a missing space doesn't make two sentences one word" {
-  expect cut("Stop.Then go") == "Stop . Then go"
+  expect spaced_tokens("Stop.Then go") == "Stop . Then go"
 }
 
 test "what a person sees as one character isn't cut" {
   family = "👨\u{200d}👩\u{200d}👧"
-  expect cut("cafe\u{301}, {family}🇫🇷🇩🇪👍🏽!") == "cafe\u{301} , {family} 🇫🇷 🇩🇪 👍🏽 !"
+  expect spaced_tokens("cafe\u{301}, {family}🇫🇷🇩🇪👍🏽!") == "cafe\u{301} , {family} 🇫🇷 🇩🇪 👍🏽 !"
 }
 
 test "an accent on a space is a token of its own" {
@@ -94,88 +94,92 @@ test "an accent on a space is a token of its own" {
 }
 
 test "a contraction is split off" {
-  expect cut("Don't stop, please.") == "Do n't stop , please ."
-  expect cut("I'm, you're, he'd, we'll, they've, Ann's")
+  expect spaced_tokens("Don't stop, please.") == "Do n't stop , please ."
+  expect spaced_tokens("I'm, you're, he'd, we'll, they've, Ann's")
     == "I 'm , you 're , he 'd , we 'll , they 've , Ann 's"
-  expect cut("can't won’t ISN'T IT’S") == "ca n't wo n’t IS N'T IT ’S"
-  expect cut("shouldn't've mother-in-law's 1990's") == "should n't 've mother-in-law 's 1990 's"
+  expect spaced_tokens("can't won’t ISN'T IT’S") == "ca n't wo n’t IS N'T IT ’S"
+  expect spaced_tokens("shouldn't've mother-in-law's 1990's")
+    == "should n't 've mother-in-law 's 1990 's"
 }
 
 test "a contraction that's already apart stays one token" {
-  expect cut("do n't , John 's , I 'd've") == "do n't , John 's , I 'd 've"
-  expect cut("Yahoo!'s") == "Yahoo ! 's"
+  expect spaced_tokens("do n't , John 's , I 'd've") == "do n't , John 's , I 'd 've"
+  expect spaced_tokens("Yahoo!'s") == "Yahoo ! 's"
 }
 
 test "a clipped word keeps its apostrophe" {
-  expect cut("'Tis the '90s, get ’em") == "'Tis the '90s , get ’em"
+  expect spaced_tokens("'Tis the '90s, get ’em") == "'Tis the '90s , get ’em"
 }
 
 test "a quotation mark isn't taken for a contraction" {
-  expect cut("'so' 's' 'D major' 're-entry now' the dogs' bowls")
+  expect spaced_tokens("'so' 's' 'D major' 're-entry now' the dogs' bowls")
     == "' so ' ' s ' ' D major ' ' re-entry now ' the dogs ' bowls"
 }
 
 test "an abbreviation keeps its period" {
   abbreviation =
     each("Mr.", "DR.", "etc.", "Inc.", "e.g.", "U.S.A.", "5p.m.", "Ph.D.", "non-U.S.", "et al.")
-  expect cut("See {abbreviation} now") == "See {abbreviation} now"
-  expect cut("({abbreviation}), {abbreviation}, {abbreviation}")
+  expect spaced_tokens("See {abbreviation} now") == "See {abbreviation} now"
+  expect spaced_tokens("({abbreviation}), {abbreviation}, {abbreviation}")
     == "( {abbreviation} ) , {abbreviation} , {abbreviation}"
 }
 
 test "an abbreviation keeps its period after a time, any hyphen or a line break" {
-  expect cut("5:30p.m. non\u{2011}U.S. Lee et\nal. said")
+  expect spaced_tokens("5:30p.m. non\u{2011}U.S. Lee et\nal. said")
     == "5:30p.m. non\u{2011}U.S. Lee et al. said"
 }
 
 test "an initial keeps its period" {
-  expect cut("J. R. R. Tolkien met É. Zola.") == "J. R. R. Tolkien met É. Zola ."
+  expect spaced_tokens("J. R. R. Tolkien met É. Zola.") == "J. R. R. Tolkien met É. Zola ."
 }
 
 test "an abbreviation keeps its period after a number, in a citation and before a comma" {
-  expect cut("5ft. tall, Roe v. Wade, an LL.B. from") == "5ft. tall , Roe v. Wade , an LL.B. from"
-  expect cut("I. M. Pei, J.-P. Sartre, Lee, K., Calif., so")
+  expect spaced_tokens("5ft. tall, Roe v. Wade, an LL.B. from")
+    == "5ft. tall , Roe v. Wade , an LL.B. from"
+  expect spaced_tokens("I. M. Pei, J.-P. Sartre, Lee, K., Calif., so")
     == "I. M. Pei , J. - P. Sartre , Lee , K. , Calif. , so"
 }
 
 test "a word with an inner period, an apostrophe or a number keeps a period before a comma" {
-  expect cut("the '90s., op.cit.; so") == "the '90s. , op.cit. ; so"
-  expect cut("Ann Lee, Psy.D., spoke.") == "Ann Lee , Psy.D. , spoke ."
-  expect cut("Lee, Psy.D., M.Eng.; of Acme Int'l., spoke 5min., on 5Dec. at noon.")
+  expect spaced_tokens("the '90s., op.cit.; so") == "the '90s. , op.cit. ; so"
+  expect spaced_tokens("Ann Lee, Psy.D., spoke.") == "Ann Lee , Psy.D. , spoke ."
+  expect spaced_tokens("Lee, Psy.D., M.Eng.; of Acme Int'l., spoke 5min., on 5Dec. at noon.")
     == "Lee , Psy.D. , M.Eng. ; of Acme Int'l. , spoke 5min. , on 5Dec. at noon ."
 }
 
 test "a bare number, an address and an ending don't take a period before a comma" {
-  expect cut("See 3.5., www.a.com., ann@a.com.; or don't., in 5ms. Go")
+  expect spaced_tokens("See 3.5., www.a.com., ann@a.com.; or don't., in 5ms. Go")
     == "See 3.5 . , www.a.com . , ann@a.com . ; or do n't . , in 5ms . Go"
-  expect cut("a.com., example.net.; bbc.co.uk.,") == "a.com . , example.net . ; bbc.co.uk . ,"
+  expect spaced_tokens("a.com., example.net.; bbc.co.uk.,")
+    == "a.com . , example.net . ; bbc.co.uk . ,"
 }
 
 test "an ordinal in capitals isn't a number before St. or Rd." {
-  expect cut("MAY 21ST. JUNE 3RD. 21St. 5RD.") == "MAY 21ST . JUNE 3RD . 21St. 5RD."
+  expect spaced_tokens("MAY 21ST. JUNE 3RD. 21St. 5RD.") == "MAY 21ST . JUNE 3RD . 21St. 5RD."
 }
 
 test "a word that ends like et doesn't make an abbreviation of Al" {
-  expect cut("I met Al.") == "I met Al ."
+  expect spaced_tokens("I met Al.") == "I met Al ."
 }
 
 test "some words are abbreviations only before a number" {
-  expect cut("See No. 5, fig. 2, Jan. 7. No. Ask Jan.")
+  expect spaced_tokens("See No. 5, fig. 2, Jan. 7. No. Ask Jan.")
     == "See No. 5 , fig. 2 , Jan. 7 . No . Ask Jan ."
 }
 
 test "an ordinary word doesn't keep a period" {
   word = each("I", "1st", "ms", "Al", "3.5", "example.com", "a")
-  expect cut("{word}. Next") == "{word} . Next"
-  expect cut("Try plan B.") == "Try plan B ."
+  expect spaced_tokens("{word}. Next") == "{word} . Next"
+  expect spaced_tokens("Try plan B.") == "Try plan B ."
 }
 
 test "a capital letter between two sentences is taken for an initial" {
-  expect cut("Try plan B. Then go.") == "Try plan B. Then go ."
+  expect spaced_tokens("Try plan B. Then go.") == "Try plan B. Then go ."
 }
 
 test "an abbreviation is parted from what follows it" {
-  expect cut("the U.S.'s, Mr.Smith, etc... etc....") == "the U.S. 's , Mr. Smith , etc ... etc. ..."
+  expect spaced_tokens("the U.S.'s, Mr.Smith, etc... etc....")
+    == "the U.S. 's , Mr. Smith , etc ... etc. ..."
 }
 
 test "an address stays whole" {
@@ -212,29 +216,29 @@ test "an address stays whole" {
     "#news",
   )
 
-  expect cut("See {address}.") == "See {address} ."
-  expect cut("({address}), \"{address}\" <{address}> '{address}'?!")
+  expect spaced_tokens("See {address}.") == "See {address} ."
+  expect spaced_tokens("({address}), \"{address}\" <{address}> '{address}'?!")
     == "( {address} ) , \" {address} \" < {address} > ' {address} ' ? !"
-  expect cut("so...{address}—yes") == "so ... {address} — yes"
+  expect spaced_tokens("so...{address}—yes") == "so ... {address} — yes"
 }
 
 test "a host with no scheme isn't an address if its domain has a capital, or is rare" {
-  expect cut("ASP.NET/Java, example.Net or shop.xyz., too")
+  expect spaced_tokens("ASP.NET/Java, example.Net or shop.xyz., too")
     == "ASP.NET / Java , example . Net or shop.xyz. , too"
 }
 
 test "a mailbox has at most 64 characters" {
   (longest, too_long) = ("a".repeat(64), "a".repeat(65))
-  expect cut("{longest}@example.com") == "{longest}@example.com"
-  expect cut("{too_long}@example.com") == "{too_long} @ example.com"
+  expect spaced_tokens("{longest}@example.com") == "{longest}@example.com"
+  expect spaced_tokens("{too_long}@example.com") == "{too_long} @ example.com"
 }
 
 test "what follows an e-mail address is split off" {
-  expect cut("ann@example.com's ann@example.com--yes")
+  expect spaced_tokens("ann@example.com's ann@example.com--yes")
     == "ann@example.com 's ann@example.com -- yes"
 }
 
 test "prose that's a little like an address is still split" {
-  expect cut("meet @ 5, #1, C# a.m./p.m. 1.5/day note:this")
+  expect spaced_tokens("meet @ 5, #1, C# a.m./p.m. 1.5/day note:this")
     == "meet @ 5 , # 1 , C # a.m. / p.m. 1.5 / day note : this"
 }

@@ -1,5 +1,5 @@
 import wordsplit
-import ./edits { inserted, removed, replaced, spliced }
+import ./helpers/one_edit { inserted, removed, replaced, spliced }
 
 test "a dash keeps the spacing that its author gave it" {
   dash = each("—", " — ", "--", " -- ", " - ", " – ", "/", " / ")

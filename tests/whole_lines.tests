@@ -1,5 +1,5 @@
 import wordsplit { Edit }
-import ./edits { applied }
+import ./helpers/one_edit { applied }
 
 test "a line is parted from its new neighbor by the narrower of its two spaces" {
   text = "Shop:\n\n- eggs\n- milk\n- tea\n\nDone.\n"

@@ -1,12 +1,12 @@
 import unicode
 import wordsplit
-import ./edits { spliced }
+import ./helpers/one_edit { spliced }
 
-fn list_of(tokens: Str) -> List<Text> { unicode.words(tokens).map(token => copy token) }
+fn split_at_spaces(tokens: Str) -> List<Text> { unicode.words(tokens).map(token => copy token) }
 
 fn rewritten(text: Str, tokens: Str) -> Text {
   var prose = wordsplit.split(text)
-  prose.set_tokens(list_of(tokens))
+  prose.set_tokens(split_at_spaces(tokens))
   prose.join()
 }
 
@@ -40,7 +40,7 @@ test "a list with a bad token is refused" {
 }
 
 test "tokens with no original are joined naturally" {
-  expect wordsplit.join(list_of("do n't stop , please .")) == "don't stop, please."
+  expect wordsplit.join(split_at_spaces("do n't stop , please .")) == "don't stop, please."
   expect wordsplit.join([]) == ""
 }
 
@@ -66,7 +66,10 @@ test "a change of case doesn't move words to another line" {
 // in order, and refer to the unedited list.
 fn handed_back(text: Str, splices: [(Size, Size, Str)]) -> Text {
   var prose = wordsplit.split(text), tokens = prose.tokens()
-  for (start, end, added) in reverse splices { tokens.replace_range(start, end, list_of(added)) }
+  for (start, end, added) in reverse splices {
+    tokens.replace_range(start, end, split_at_spaces(added))
+  }
+
   prose.set_tokens(tokens)
   prose.join()
 }
@@ -106,7 +109,7 @@ fn expect_as_by_position(text: Str, splices: [(Size, Size, Str)]) {
   var by_list = wordsplit.split("{opening}{text}\n\nThe end"), by_position = copy by_list
   if each(false, true) { by_position.replace(by_position.size() - 1, "close") }
   for (start, end, added) in reverse splices {
-    by_position.splice(offset + start, offset + end, list_of(added))
+    by_position.splice(offset + start, offset + end, split_at_spaces(added))
   }
 
   if each(false, true) { by_position.replace(3, "inches") }
