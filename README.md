@@ -166,4 +166,4 @@ In those rules:
 - **How a move is spaced,** beyond the proved rules: which line it joins, what parts whole lines, the gap that it leaves, its edited inner spacing, and that its marks face as they did. Generated moves are compared with a plain model, with removals, and with the text from before they were moved back.
 - **That a batch of splices gives the same text as making them singly,** on generated batches. Which `EditError` a bad edit gets is tested on examples.
 - **Which tokens a whole list keeps.** Up to 500 changes, their number is compared with the most that could be kept. Generated lists are compared with the same edits made by position. So are varied documents of up to 2 MB in which a tool drops, replaces or adds a word all over (test/long_documents.stet), some with a long passage cut between two headings, even where no word is unique.
-- **Speed.** test/large.stet tries awkward texts of 2 MB, test/large_batches.stet makes up to 100,000 edits at once, test/large_lists.stet tries thousands of abbreviations, and long and nested ones, and test/repeats.stet looks for short patterns that are slow when repeated.
+- **Speed.** test/large.stet tries awkward texts of 2 MB, test/large_batches.stet makes up to 100,000 edits at once, test/many_abbreviations.stet tries thousands of abbreviations, and long and nested ones, and test/repeats.stet looks for short patterns that are slow when repeated.

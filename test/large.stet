@@ -2,6 +2,7 @@
 // careless look-ahead take quadratic time.
 import unicode
 import wordsplit
+import ./helpers/checks { Failed, check_time }
 
 const size = 2_000_000
 const time_limit = 60s
@@ -32,30 +33,29 @@ const shapes: List<Text> = [
   "http://(",
 ]
 
-data Failed { shape: Text, check: Text }
-
 fn check(shape: Str) {
   started = Clock.monotonic()
   text = shape.repeat(size / shape.size)
   var prose = wordsplit.split(text)
-  if prose.join() != text { fail Failed { shape, check: "unedited" } }
+  if prose.join() != text { fail Failed { name: shape, check: "unedited" } }
 
   tokens = prose.tokens().map(token => unicode.upper(token))
   prose.set_tokens(tokens)
-  if prose.tokens() != tokens { fail Failed { shape, check: "set_tokens" } }
-  if without_spaces(prose.join()) != tokens.join("") { fail Failed { shape, check: "edited" } }
-  if without_spaces(wordsplit.join(tokens)) != tokens.join("") {
-    fail Failed { shape, check: "afresh" }
+  if prose.tokens() != tokens { fail Failed { name: shape, check: "set_tokens" } }
+  if without_spaces(prose.join()) != tokens.join("") {
+    fail Failed { name: shape, check: "edited" }
   }
 
-  time = Clock.monotonic() - started
-  Console.print("{time} for {tokens.size} tokens of {shape.trim()}")
-  if time > time_limit { fail Failed { shape, check: "time" } }
+  if without_spaces(wordsplit.join(tokens)) != tokens.join("") {
+    fail Failed { name: shape, check: "afresh" }
+  }
+
+  check_time("{tokens.size} tokens of {shape.trim()}", started, time_limit)
 }
 
 // Mends each inch mark and the last word of a text, with a long dialogue between them.
 fn check_dialogue(inch_marks: Size) {
-  shape = "a dialogue after {inch_marks} inch marks"
+  name = "a dialogue after {inch_marks} inch marks"
   started = Clock.monotonic()
   dialogue = "\"Yes.\"\n\n\"No.\"\n\n".repeat(20_000)
   var prose = wordsplit.split("It is 12\" wide.\n".repeat(inch_marks) + dialogue + "The end.")
@@ -64,17 +64,15 @@ fn check_dialogue(inch_marks: Size) {
   tokens[tokens.size - 2] = "close"
   prose.set_tokens(tokens)
   if prose.join() != "It is 12 inches wide.\n".repeat(inch_marks) + dialogue + "The close." {
-    fail Failed { shape, check: "edited" }
+    fail Failed { name, check: "edited" }
   }
 
-  time = Clock.monotonic() - started
-  Console.print("{time} for {shape}")
-  if time > 10s { fail Failed { shape, check: "time" } }
+  check_time(name, started, 10s)
 }
 
 // Puts new marks around every paragraph but the first, which has an apostrophe.
 fn check_new_pairs(count: Size) {
-  shape = "{count} paragraphs with new pairs"
+  name = "{count} paragraphs with new pairs"
   started = Clock.monotonic()
   var prose = wordsplit.split("It was '99." + "\n\nHe said hello.".repeat(count))
   var edits = List<wordsplit.Edit>()
@@ -84,12 +82,10 @@ fn check_new_pairs(count: Size) {
 
   prose.apply(edits)
   if prose.join() != "It was '99." + "\n\n'He said hello.'".repeat(count) {
-    fail Failed { shape, check: "edited" }
+    fail Failed { name, check: "edited" }
   }
 
-  time = Clock.monotonic() - started
-  Console.print("{time} for {shape}")
-  if time > time_limit { fail Failed { shape, check: "time" } }
+  check_time(name, started, time_limit)
 }
 
 fn without_spaces(text: Str) -> Text { unicode.words(text).join("") }

@@ -1,12 +1,11 @@
 // Makes large batches in large texts, in shapes that would take a careless method quadratic time.
 import wordsplit { Edit, Prose }
+import ./helpers/checks { Failed, check_time }
 
 const copies = 50_000
 const cat = "The cat sat.\n\n"
 const dog = "The dog ran.\n\n"
 const time_limit = 10s
-
-data Failed { name: Text, check: Text }
 
 // Each copy of the two paragraphs has eight tokens. `edits_at` is given the position of the first.
 fn check(name: Str, expected: Str, edits_at: fn(Int) -> List<Edit>) {
@@ -28,9 +27,7 @@ fn check_many_batches() {
 
 fn finish(name: Str, prose: Prose, expected: Str, started: MonotonicTime) {
   if prose.join() != expected { fail Failed { name, check: "text" } }
-  time = Clock.monotonic() - started
-  Console.print("{time} for {name}")
-  if time > time_limit { fail Failed { name, check: "time" } }
+  check_time(name, started, time_limit)
 }
 
 fn main() {

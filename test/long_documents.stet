@@ -39,21 +39,21 @@ fn Tool.edited(self, token: Str) -> List<Text> {
   }
 }
 
-fn pick(edit rng: random.Rng, choices: [Text]) -> Text { choices[rng.below(choices.size)] }
+fn one_of(edit rng: random.Rng, choices: [Text]) -> Text { choices[rng.below(choices.size)] }
 
 // With five syllables, many words occur only once, as in real prose. With two, none does.
 fn word(edit rng: random.Rng, most_syllables: Size) -> Text {
-  if rng.chance(0.5) { return pick(edit rng, common_words) }
-  List.filled_by(1 + rng.below(most_syllables), _ => pick(edit rng, syllables)).join("")
+  if rng.chance(0.5) { return one_of(edit rng, common_words) }
+  List.filled_by(1 + rng.below(most_syllables), _ => one_of(edit rng, syllables)).join("")
 }
 
 fn phrase(edit rng: random.Rng, most_syllables: Size) -> Text {
   var text = word(edit rng, most_syllables)
   for _ in 0..rng.below(8) {
-    text += pick(edit rng, spaces) + word(edit rng, most_syllables)
+    text += one_of(edit rng, spaces) + word(edit rng, most_syllables)
   }
 
-  text += pick(edit rng, phrase_endings)
+  text += one_of(edit rng, phrase_endings)
   (opening, closing) = brackets.get(rng.below(3 * brackets.size)) else return text
   opening + text + closing
 }
@@ -64,7 +64,7 @@ fn paragraphs(seed: u64, count: Size, most_syllables: Size) -> List<Text> {
   List.filled_by(count, _ => {
     var text = "So "
     for _ in 0..15 {
-      text += phrase(edit rng, most_syllables) + pick(edit rng, spaces)
+      text += phrase(edit rng, most_syllables) + one_of(edit rng, spaces)
     }
 
     text + "again.\n\n"

@@ -1,19 +1,16 @@
 // Splits large texts with large lists of abbreviations, in shapes that would take a careless search
 // the text's size times the list's.
 import wordsplit
+import ./helpers/checks { Failed, check_time }
 
 const time_limit = 10s
-
-data Failed { name: Text, check: Text }
 
 // `expected` has a | after each token.
 fn check(name: Str, text: Str, abbreviations: [Text], expected: Str) {
   started = Clock.monotonic()
   prose = wordsplit.split(text, abbreviations)
-  time = Clock.monotonic() - started
-  Console.print("{time} for {name}")
+  check_time(name, started, time_limit)
   if prose.tokens().join("|") + "|" != expected { fail Failed { name, check: "tokens" } }
-  if time > time_limit { fail Failed { name, check: "time" } }
 }
 
 fn main() {
