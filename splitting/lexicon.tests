@@ -7,7 +7,7 @@ test "the longest word that may end is found at each position" {
 }
 
 // The text mostly repeats, so that long words start with each other, across several blocks.
-test "it finds what trying every word at every position does" (seed: u64) {
+test "the lexicon finds what trying every word at every position does" (seed: u64) {
   var rng = random.new(seed)
   period = 1 + rng.below(3)
   noise = [0.0, 0.01, 0.3][rng.below(3)]

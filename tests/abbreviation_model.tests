@@ -71,7 +71,7 @@ fn drawn_parts(edit rng: Rng, count: Size) -> List<Text> {
   List.filled_by(count, _ => choices[rng.below(choices.size)])
 }
 
-test "a list joins up just the tokens that the model does" (seed: u64) {
+test "a list of abbreviations joins up just the tokens that the model does" (seed: u64) {
   var rng = random.new(seed)
   for _ in 0..20 {
     pieces = drawn_parts(edit rng, 1 + rng.below(30))

@@ -35,7 +35,7 @@ fn splice_for(change: SingleEdit, tokens: [Text]) -> Splice {
   }
 }
 
-test "each single edit gives the same text either way" (
+test "a single edit gives the same text by position as by a whole list" (
   numbers: List<u8>,
   changes: List<SingleEdit>,
 ) {
@@ -48,7 +48,7 @@ test "each single edit gives the same text either way" (
   }
 }
 
-test "an edit in each passage gives the same text either way" (
+test "an edit in each passage gives the same text by position as by a list" (
   passages: List<(List<u8>, SingleEdit)>,
 ) {
   var text = "", size = 0, splices = List<Splice>()
@@ -68,7 +68,7 @@ test "an edit in each passage gives the same text either way" (
   expect by_list.join() == by_position.join()
 }
 
-test "case shows which tokens were dropped" (numbers: List<u8>) {
+test "case shows which tokens a whole list dropped" (numbers: List<u8>) {
   words: List<Text> = ["the", "The", "THE", "big", "BIG", "é", "É"]
   middle = numbers.map(number => pick(words, number) + pick(spaces[1..], number)).join("")
   var by_list = wordsplit.split("first {middle}and last"), by_position = copy by_list

@@ -21,7 +21,7 @@ test "a batch is refused at its first clash" (numbers: List<u8>, draws: List<Dra
   if first is not none { expect prose.join() == prose_of(numbers) }
 }
 
-test "splices give the same text as when made singly, from the end" (
+test "a batch of splices gives the same text as making them singly, from the end" (
   numbers: List<u8>,
   history: List<List<DrawnEdit>>,
   draws: List<DrawnEdit>,

@@ -60,7 +60,7 @@ test "a move needs a token to go by, even if it's empty" {
   expect_refusal([:move_after(0, end, outside)], 0, :bad(:out_of_range))
 }
 
-test "the error names the first edit that's at fault" {
+test "a batch's error names the first edit that's at fault" {
   spaced: Reason = :bad(:whitespace_in_token("a b"))
   expect_refusal([:splice(0, 1, ["I"]), :splice(0, 0, ["a b"]), :splice(4, 6, [])], 1, spaced)
   expect_refusal([:splice(0, 2, []), :splice(1, 3, []), :splice(4, 6, [])], 1, :clash)
@@ -71,7 +71,7 @@ test "the error names the first edit that's at fault" {
   expect_refusal([:splice(outside, outside, [])], 0, :bad(:out_of_range))
 }
 
-test "a refusal says which edit it's about" {
+test "a batch's refusal says which edit it's about" {
   (clash, empty) = (BatchError { index: 2, reason: :clash }, Reason.bad(:empty_token))
   expect "{clash}" == "edit 2: it clashes with itself or an earlier edit"
   expect "{BatchError { index: 0, reason: empty }}" == "edit 0: a token can't be empty"

@@ -11,7 +11,7 @@ test "a token such as [...] stays apart from the next word" {
   expect wordsplit.join(["He", "said", mark, "and", "left", "."]) == "He said {mark} and left."
 }
 
-test "so does one from my list of abbreviations, which goes on touching its own word" {
+test "a listed token such as [...] stays apart from the next word, but touches its own" {
   var prose = wordsplit.split("Born 1820(?) in [...]\n\nThen he left.", ["[...]", "(?)"])
   prose.replace(1, "1821")
   prose.replace(5, "So")
@@ -33,7 +33,7 @@ fn expect_as_apart(whole: wordsplit.Prose, apart: wordsplit.Prose, at: Int) {
   expect whole.spaces() == spaces[..at + 1] + spaces[at + 1 + apart.size() - whole.size()..]
 }
 
-test "a new one is spaced as its brackets would be, wherever it's put" (
+test "a new token such as [...] is spaced as its brackets would be, wherever it's put" (
   numbers: List<u8>,
   position: u8,
 ) {
@@ -46,7 +46,7 @@ test "a new one is spaced as its brackets would be, wherever it's put" (
   expect wordsplit.join(whole.tokens()) == wordsplit.join(apart.tokens())
 }
 
-test "a listed one is spaced as its brackets would be, whatever its neighbors become" (
+test "a listed token such as [...] is spaced as its brackets would be, beside any edit" (
   draws: [u8; 7],
 ) {
   mark = pick(bracketed, draws[0])
@@ -67,7 +67,7 @@ test "a listed one is spaced as its brackets would be, whatever its neighbors be
   expect_as_apart(whole, apart, at)
 }
 
-test "it takes over from an opening bracket that touched a word, and hands that back" {
+test "a token such as (?) and an opening bracket take over each other's touch on a word" {
   expect spliced("the author(s) book", 2, 5, ["(?)"]) == "the author(?) book"
 
   var prose = wordsplit.split("in 1820(?) or so", ["(?)"])

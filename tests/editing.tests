@@ -2,7 +2,7 @@ import unicode
 import wordsplit
 import ./helpers/one_edit { inserted, removed, replaced, spliced }
 
-test "a word gets a space on each side" {
+test "a word beside an edit gets a space on each side" {
   expect inserted("Don't stop.", 2, "ever") == "Don't ever stop."
   expect removed("a big dog", 1) == "a dog"
   expect replaced("Don't stop.", 1, "not") == "Do not stop."

@@ -49,7 +49,7 @@ test "a line break before an unedited closing mark isn't repeated" {
   expect replaced("a\n) b", 2, "x") == "a\n) x"
 }
 
-test "the whitespace reads as joining would put it" {
+test "spaces() returns the whitespace that joining would put" {
   var prose = wordsplit.split(" a  b\nc\n")
   expect prose.spaces() == [" ", "  ", "\n", "\n"]
   prose.replace(2, ".")

@@ -35,11 +35,11 @@ fn expect_most_are_kept(before: [Text], after: [Text]) {
   expect matches.size == most_in_common(old_words, new_words)
 }
 
-test "as many tokens are kept as can be" (before: Numbers, after: Numbers) {
+test "a whole list keeps as many tokens as can be kept" (before: Numbers, after: Numbers) {
   expect_most_are_kept(drawn_tokens(before), drawn_tokens(after))
 }
 
-test "as many tokens are kept as can be, in the longest such lists" (seed: u64) {
+test "a whole list of 250 tokens keeps as many as can be kept" (seed: u64) {
   var rng = random.new(seed)
   before = List.filled_by(250, _ => u8(rng.below(256)))
   after = List.filled_by(250, _ => u8(rng.below(256)))

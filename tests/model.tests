@@ -32,7 +32,10 @@ fn take_step(edit prose: wordsplit.Prose, edit model: List<Traced>, step: Step) 
   }
 }
 
-test "edits follow the rules" (numbers: List<u8>, steps: List<Step>) {
+test "generated edits keep unedited spacing, and make marks cling beside an edit" (
+  numbers: List<u8>,
+  steps: List<Step>,
+) {
   text = prose_of(numbers)
   var prose = wordsplit.split(text), model = List<Traced>()
   expect prose.join() == text

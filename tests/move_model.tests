@@ -37,7 +37,7 @@ test "moving a passage back restores the text" (numbers: List<u8>, draw: DrawnMo
   expect prose.join() == prose_of(numbers)
 }
 
-test "a passage keeps its inner spacing, however it was edited" (
+test "a moved passage keeps its inner spacing, however it was edited" (
   numbers: List<u8>,
   history: List<List<DrawnEdit>>,
   draw: DrawnMove,

@@ -6,14 +6,14 @@ test "an empty move does nothing, even inside another edit" {
   expect applied("a  b  c  d", [:splice(0, 2, []), :move_after(1, 1, 0)]) == "c  d"
 }
 
-test "a passage joins the line of the token that was named" {
+test "a moved passage joins the line of the token that was named" {
   expect applied("x  y a\nb", [:move_after(0, 2, 2)]) == "a x  y\nb"
   expect applied("x  y a\nb", [:move_before(0, 2, 3)]) == "a\nx  y b"
   expect applied(" a b, c\n", [:move_after(2, 4, 0)]) == " a, c b\n"
   expect applied(" a b, c\n", [:move_before(3, 4, 0)]) == " c a b,\n"
 }
 
-test "a passage takes its line breaks along, and leaves a gap as a removal would" {
+test "a moved passage takes its line breaks along, and leaves a gap as a removal would" {
   expect applied("a b\n  c d e", [:move_after(1, 3, 4)]) == "a\n  d e b\n  c"
   expect applied("a b\n\nc d", [:move_after(1, 2, 3)]) == "a\n\nc d b"
 }
@@ -24,7 +24,7 @@ test "a destination stays where it was, though its token is moved or removed" {
   expect applied(text, [:splice(4, 6, []), :move_before(0, 2, 4)]) == "Two.\n\nOne. Four."
 }
 
-test "a passage can go by one of its own tokens, which stays where it was" {
+test "a passage that's moved beside one of its own end tokens stays where it was" {
   var prose = wordsplit.split("a\n\nb c\nd")
   prose.apply([:splice(1, 3, ["x", "y"])])
   prose.apply([each(Edit.move_before(1, 3, 1), Edit.move_after(1, 3, 2))])
@@ -43,11 +43,11 @@ test "at one place, passages put after a token come first, and a replacement las
   expect applied("a\nb w x y z", edits) == "a z y\nw new x B"
 }
 
-test "quotation marks face as they did" {
+test "moved quotation marks face as they did" {
   expect applied(`A "big" dog.`, [:move_before(1, 2, 4), :move_after(3, 4, 4)]) == `A big "dog".`
 }
 
-test "so do marks that only their neighbors had settled" {
+test "moved marks face as they did, even if only their neighbors had decided that" {
   var prose = wordsplit.split("a b c d")
   prose.apply([:splice(2, 2, ["\""]), :splice(3, 3, ["\""])])
   prose.apply([:move_after(4, 5, 0)])
@@ -76,11 +76,11 @@ test "a mark that only pairing can settle pairs with those that were moved too" 
   expect applied(`so cats"cats*"[`, [:move_before(1, 5, 0)]) == `cats"cats*so"[`
 }
 
-test "a bracket only goes on touching its own word" {
+test "a moved bracket doesn't touch a word other than its own" {
   expect applied("the author(s) book", [:move_after(2, 5, 5)]) == "the author book (s)"
 }
 
-test "an edited passage takes along the spacing that it had by then" {
+test "an edited passage that's moved takes along the spacing that it had by then" {
   var prose = wordsplit.split("so a\nb c d")
   prose.apply([:splice(2, 3, [","]), :splice(4, 4, ["new"])])
   expect prose.join() == "so a,\nc new d"

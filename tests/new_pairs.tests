@@ -11,7 +11,7 @@ test "a mark that starts the text takes its turn, though an odd one comes later"
 }
 
 // The README gives this as a limit.
-test "it does so even where it's the odd one itself" {
+test "a straight mark that starts the text opens, even where it's the odd one" {
   expect afresh("'Cause he said 'hi' to me") == "'Cause he said' hi 'to me"
 }
 
@@ -89,7 +89,7 @@ test "two new marks aren't a pair if each comes before a closing mark" {
     == `It is 6", or 7".`
 }
 
-test "otherwise it opens and then closes" {
+test "a new pair opens and then closes where its paragraph has no quotation to interrupt" {
   expect_as_marked(
     each(
       "'One.\n\nHe said <'>hello<'> to me.\n\nTwo.'",

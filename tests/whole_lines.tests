@@ -1,17 +1,17 @@
 import wordsplit { Edit }
 import ./helpers/one_edit { applied }
 
-test "a line is parted from its new neighbor by the narrower of its two spaces" {
+test "a moved line is parted from its new neighbor by the narrower of its two spaces" {
   text = "Shop:\n\n- eggs\n- milk\n- tea\n\nDone.\n"
   expect applied(text, [:move_before(6, 8, 2)]) == "Shop:\n\n- tea\n- eggs\n- milk\n\nDone.\n"
   expect applied(text, [:move_after(2, 4, 7)]) == "Shop:\n\n- milk\n- tea\n- eggs\n\nDone.\n"
 }
 
-test "of two spaces with as many line breaks, the later parts them" {
+test "if a moved line's two spaces have as many line breaks, the later goes with it" {
   expect applied("a\n  b\r\nc\n\nd", [:move_after(1, 2, 3)]) == "a\r\nc\n\nd\r\nb"
 }
 
-test "the whitespace at the ends doesn't count, and stays put" {
+test "the whitespace at the text's ends stays put when a line is moved" {
   expect applied("\na\n\nb\n\n\nc\n", [:move_after(0, 1, 2)]) == "\nb\n\n\nc\n\na\n"
   expect applied(" a\nb\n\nc", [:move_before(2, 3, 0)]) == " c\n\na\nb"
 }

@@ -133,7 +133,7 @@ test "a dropped passage that starts like the next one leaves its first token" {
   expect spliced(text, 2, 6, []) == "One.\n\nThe dog ran."
 }
 
-test "neighbors that differ in case aren't equal" {
+test "a whole list tells apart neighbors that differ in case" {
   at = each(1, 2)
   expect_as_by_position("so  The\tthe  cat", [(at, at + 1, "")])
 }

@@ -155,7 +155,7 @@ test "any word keeps a period before a comma or a semicolon" (seed: u64) {
   }
 }
 
-test "a number, an address or a contraction is cut the same before such a period" (seed: u64) {
+test "a number, an address or a contraction takes no period before a comma" (seed: u64) {
   var rng = random.new(seed)
   for _ in 0..tries {
     text = text_before(edit rng) + match rng.below(5) {
