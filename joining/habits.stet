@@ -15,7 +15,8 @@ pub data Habit {
   leans_right: Bool = false,
 }
 
-// A mark leans only on a side where it touches a token, and always does where that's a word.
+// A mark leans only on a side where it touches a token, and always does where that's a word. It
+// never leans back on an opening mark, or forward on a closing one.
 pub spec fn are_habits_of(habits: [Habit], original: [Piece]) -> Bool {
   habits.size == original.size and every at, habit in habits {
     habit.kind == kind_of(original[at].token)
@@ -27,11 +28,13 @@ pub spec fn are_habits_of(habits: [Habit], original: [Piece]) -> Bool {
 
 spec fn may_lean_left(original: [Piece], at: Int, leans: Bool) -> Bool {
   if not touches(original, at) { return not leans }
+  if kind_of(original[at - 1].token) == :opening { return not leans }
   if kind_of(original[at - 1].token) is :word | :closing { leans }
 }
 
 spec fn may_lean_right(original: [Piece], at: Int, leans: Bool) -> Bool {
   if not touches(original, at + 1) { return not leans }
+  if kind_of(original[at + 1].token) == :closing { return not leans }
   if kind_of(original[at + 1].token) == :word { leans }
 }
 

@@ -32,6 +32,20 @@ pub spec fn shape_cling(draft: Draft, entry: Entry) -> Cling? {
   if is_closing_quote(entry.token) and not faced_right { :left } else { none }
 }
 
+// The exceptions above don't reach the marks of (« oui »), unless a blank line is beside them.
+pub proof fn marks_inside_brackets_keep_their_shapes(draft: Draft, entry: Entry, slot: Size) {
+  require entry.slot == slot and 0 < slot < draft.original.size - 1
+  require not follows_a_blank_line(draft.original, slot)
+    and not follows_a_blank_line(draft.original, slot + 1)
+  claim if entry.token == "«" and draft.original[slot - 1].token == "(" {
+    shape_cling(draft, entry) == :right
+  }
+
+  claim if entry.token == "»" and draft.original[slot + 1].token == ")" {
+    shape_cling(draft, entry) == :left
+  }
+}
+
 // Whether a mark touched only the token before it, and had a blank line after it, or a dash or a
 // sign before it. The marks of (« oui ») have neither, so they go by their shapes.
 pub spec fn closed_on_what_it_touched(original: [Piece], slot: Int) -> Bool {
