@@ -20,7 +20,7 @@ These are the ones that neither SPEC.md nor README.md gives.
 
 Splitting:
 - Whitespace is Unicode's, so a no-break space separates tokens too.
-- A contraction's ending is split off just as it's spelled, so "can't" is "ca" and "n't". Other words keep their apostrophes: o'clock, 'tis, 'em, '90s.
+- The endings n't, 's, 'm, 'd, 'll, 're and 've are split off, in any case and with either apostrophe, so "can't" is "ca" and "n't". Other words keep their apostrophes: o'clock, 'tis, 'em, '90s.
 - Hyphenated words, names such as AT&T, notes.txt and .NET, and numbers such as -5, 1,000.50, 0·05, 1e+9, 10:30 and 1/2 are single tokens. Currency signs and % are split off.
 - A number keeps its leading sign or point after a space, an opening mark, a dash or a separator, as in (-5), `*.5*` and .25–.75, but not after a word or a closing bracket, as in (a)-1.
 - Each mark is a token, but a run such as ..., -- or ** is one. An emoji or an accented letter is never cut.
@@ -39,7 +39,7 @@ Addresses:
 
 Marks next to an edit:
 - A token that's removed and inserted again counts as edited.
-- A dash, a symbol or a quotation mark that replaces one of its kind faces as that one did. Currency signs are one kind, marks such as % and … are another, and the other symbols are a third. A bracket that touched a word, as in author(s), touches that word's replacement.
+- A dash, a symbol or a quotation mark that replaces one of its kind faces as that one did, except that a curly mark other than ’ goes by its English shape. Currency signs are one kind, marks such as % and … are another, and the other symbols are a third. A bracket that touched a word, as in author(s), touches that word's replacement.
 - A new —, -- or / touches both neighbors, a new ellipsis or % touches the left one, and a new currency sign or # touches its number. Most other new symbols, and a lone -, get spaces.
 
 Quotation marks:

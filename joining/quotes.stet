@@ -2,11 +2,11 @@
 // answer for a mark decides it:
 //
 // 1. A mark that was moved faces as it did.
-// 2. It faces the way that the original's spacing shows.
+// 2. A mark that has an original's slot faces the way that the original's spacing shows.
 // 3. A curly mark goes by its shape.
 // 4. A new mark that makes a whole pair within a paragraph faces as that pair does.
 // 5. One of several new marks in a paragraph goes by its neighbors there, or takes its turn there.
-// 6. It goes by its neighbors in the whole text, or takes its turn there.
+// 6. Any other goes by its neighbors in the whole text, or takes its turn there.
 
 import unicode
 import ./draft { Draft }
