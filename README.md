@@ -191,6 +191,7 @@ In these examples, `|` parts the tokens and `\n` is a line break.
 - A new pair of straight marks interrupts only a quotation of its own kind that opens and closes in its paragraph, as when `'Go home now.'` becomes `'Go home,' he said, 'now.'` To interrupt a quotation of several paragraphs, use curly marks. Within one paragraph, `'99` and a later `boys'` look like a quotation too.
 - A straight mark that's inserted right at a paragraph break could belong to either side. It goes where it makes whole pairs with the other new marks, even if you meant it to complete an old quotation. If those paragraphs also get an odd new mark, or the pair encloses old marks that lack a partner, it may go to the wrong side. To say which paragraph you mean, splice the mark in with that paragraph's first or last token.
 - New straight marks around bare punctuation face outward if their paragraph gets other new marks of their kind, and they turn those too. Quoting both `?` and `quit` gives `Type"? "for help, or" quit "to stop.`
+- A new pair also faces outward if a closing mark comes first inside it, and a word or a token such as `(?)` comes later, as in `say"? (?) "now`.
 - Within a line, a German closing mark after an emoji goes by its English shape. Replacing `sagte` in `„Hallo 😀“ sagte` gives `„Hallo 😀“rief`.
 - French spacing gets no exception beside a dash or an ellipsis. In `« oui »… et`, the `»` counts as opening, as it does in the German `»… und`, so removing the ellipsis gives `« oui »et`.
 

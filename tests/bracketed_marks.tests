@@ -43,7 +43,23 @@ test "a new token such as [...] is spaced as its brackets would be, wherever it'
   whole.insert(at, mark)
   apart.splice(at, at, wordsplit.split(mark).tokens())
   expect_as_apart(whole, apart, at)
-  expect wordsplit.join(whole.tokens()) == wordsplit.join(apart.tokens())
+
+  // With no original, the quotation marks are new and get paired. What's inside the token has no
+  // say in that, so here it's compared with its brackets around a word.
+  chars = mark.char_list()
+  (opening, closing) = ("{chars[0]}", "{chars[chars.size - 1]}")
+  var around_a_word = whole.tokens()
+  around_a_word.replace_range(at, at + 1, [opening, "inside", closing])
+  expect wordsplit.join(whole.tokens())
+    == wordsplit.join(around_a_word).replace("{opening}inside{closing}", mark)
+}
+
+// The README gives this as a limit.
+test "a token such as (?) doesn't count as bare punctuation between two new marks" {
+  start: List<Text> = [",", "cats", "cats", "\"", "n't"]
+  expect wordsplit.join(start + ["(?)", "\""]) == `, cats cats"n't (?)"`
+  expect wordsplit.join(start + ["(", "?", ")", "\""]) == `, cats cats "n't (?)"`
+  expect wordsplit.join(["say", "\"", "?", "(?)", "\"", "now"]) == `say"? (?) "now`
 }
 
 test "a listed token such as [...] is spaced as its brackets would be, beside any edit" (
